@@ -1,0 +1,14 @@
+# Notes
+
+## Open questions
+- **How strong should the opponent be?** SPEC.md lets it see any coin that has been tossed. One that works a round at a time loses quickly to a shared coin. One that holds nodes back across rounds until it has seen the shared coin can stall that coin for ever. Both fit SPEC.md, and they teach opposite lessons, so the command offers both, with the first as the default.
+- **What is "how long"?** There are no clocks in the protocol, so it's counted in rounds.
+
+## Rules that must always hold
+1. No two nodes ever decide differently, whatever the coins show and however messages are delayed or repeated.
+2. A node never takes back a decision.
+3. If every node starts with the same vote, that value is decided in the first round.
+4. A run that reaches its round limit is reported as undecided, and a run that's reported as decided really was.
+5. The opponent only delays and repeats. It can't forge a message, and it can't see a coin before a node has tossed it.
+6. Nobody waits for a crashed node: the others carry on, with no timeout.
+7. The same votes, options and seed always give the same history.
