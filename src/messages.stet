@@ -1,0 +1,86 @@
+// What the nodes say to each other, and a mailbox that counts each sender once.
+
+// A node that has seen no majority proposes `unsure`.
+pub type Value = yes | no | unsure
+pub type Vote = Value where it is not :unsure
+
+pub fn opposite(vote: Vote) -> Vote {
+  if vote is :yes { :no } else { :yes }
+}
+
+pub type Round = Int where it >= 1
+
+// In each round the nodes exchange their preferences, and then their proposals.
+pub type Phase = prefer | propose
+pub data Step { round: Round, phase: Phase }
+
+pub fn preferences(round: Round) -> Step { Step { round, phase: :prefer } }
+pub fn proposals(round: Round) -> Step { Step { round, phase: :propose } }
+
+pub fn Step.next(self) -> Step {
+  match @phase {
+    :prefer => proposals(@round)
+    :propose => preferences(@round + 1)
+  }
+}
+
+pub fn Step.is_before(self, other: Step) -> Bool {
+  @round < other.round or (@round == other.round and @phase is :prefer and other.phase is :propose)
+}
+
+// A node's id is its position in the cluster, from 0.
+pub type NodeId = Size
+pub data Message { sender: NodeId, step: Step, value: Value }
+
+// How many different nodes said each value in one step.
+pub data Tally { yes: Size = 0, no: Size = 0, unsure: Size = 0 }
+
+pub fn Tally.of(self, value: Value) -> Size {
+  match value {
+    :yes => @yes
+    :no => @no
+    :unsure => @unsure
+  }
+}
+
+pub fn Tally.total(self) -> Int { @yes + @no + @unsure }
+
+// What each node said in one step.
+type Poll { values: List<Value?>, tally: Tally = Tally {} }
+
+fn Poll.add(edit self, sender: NodeId, value: Value) -> Bool {
+  if @values[sender] is not none { return false }
+  @values[sender] = value
+  match value {
+    :yes => @tally.yes += 1
+    :no => @tally.no += 1
+    :unsure => @tally.unsure += 1
+  }
+
+  true
+}
+
+// Holds at most one message from each sender for each step.
+pub type Mailbox { pub readonly node_count: Size, polls: Map<Step, Poll> = Map() }
+
+pub fn Mailbox.new(node_count: Size) -> Mailbox { Mailbox { node_count } }
+
+pub fn Mailbox.get(self, step: Step, sender: NodeId) -> Value? {
+  poll = try @polls.get(step)
+  try poll.values.get(sender)
+}
+
+pub fn Mailbox.tally(self, step: Step) -> Tally { @polls.get(step)?.tally else Tally {} }
+
+// Returns false, and changes nothing, if the sender has already been heard in that step.
+pub fn Mailbox.add(edit self, message: Message) -> ignorable Bool {
+  require message.sender < @node_count
+
+  if not @polls.has(message.step) {
+    @polls[message.step] = Poll { values: List.filled(@node_count, none) }
+  }
+
+  @polls[message.step].add(message.sender, message.value)
+}
+
+pub fn Mailbox.forget(edit self, step: Step) { _ = @polls.swap_remove(step) }
