@@ -1,0 +1,88 @@
+// The rules that each node follows: Ben-Or's protocol for crash faults (PODC 1983).
+//
+// A node knows only the size of the cluster and the messages that it's given. It has no clock, and
+// never asks who has crashed. It just waits for a quorum, which the survivors can always supply.
+import ./messages { Mailbox, Message, NodeId, Round, Step, Tally, Value, Vote, preferences }
+
+// How many nodes there are, and how many of them may crash.
+pub data Membership { size: Size, tolerated: Size } where 2 * tolerated < size
+
+// How many nodes to wait for in each step.
+pub fn Membership.quorum(self) -> Size { @size - @tolerated }
+
+// The fewest nodes that are more than half of the whole cluster.
+pub fn Membership.majority(self) -> Size { @size / 2 + 1 }
+
+// Proposes a value that a majority of the cluster prefers. A majority of those heard isn't enough,
+// since two nodes could then propose different values.
+pub fn proposal_for(heard: Tally, membership: Membership) -> Value {
+  if heard.yes >= membership.majority() { return :yes }
+  if heard.no >= membership.majority() { return :no }
+  :unsure
+}
+
+pub type Conclusion = decide(Vote) | adopt(Vote) | toss
+
+// A value with more proposals than there can be crashes is in every quorum. So every other node
+// will adopt it in this round, and it's safe to decide.
+pub fn conclusion_for(heard: Tally, membership: Membership) -> Conclusion {
+  if heard.yes > membership.tolerated { return :decide(:yes) }
+  if heard.no > membership.tolerated { return :decide(:no) }
+  if heard.yes > 0 { return :adopt(:yes) }
+  if heard.no > 0 { return :adopt(:no) }
+  :toss
+}
+
+pub data Decision { vote: Vote, round: Round }
+
+pub type Node {
+  pub readonly id: NodeId,
+  pub readonly membership: Membership,
+  pub readonly step: Step,
+  pub readonly value: Value,  // What this node says in its current step.
+  pub readonly decision: Decision? = none,
+  pub readonly inbox: Mailbox,
+}
+
+pub fn Node.new(id: NodeId, membership: Membership, vote: Vote) -> Node {
+  Node { id, membership, step: preferences(1), value: vote, inbox: Mailbox.new(membership.size) }
+}
+
+// What to send to every node, including this one, at the start and after each `advance`.
+pub fn Node.message(self) -> Message { Message { sender: @id, step: @step, value: @value } }
+
+// Keeps a message for this step or a later one. A late or repeated message changes nothing.
+pub fn Node.receive(edit self, message: Message) {
+  if not message.step.is_before(@step) { @inbox.add(message) }
+}
+
+pub fn Node.heard(self) -> Tally { @inbox.tally(@step) }
+
+pub fn Node.has_quorum(self) -> Bool { @heard().total() >= @membership.quorum() }
+
+// Acts on what it has heard, and moves to the next step. Returns true if it tossed, and so took
+// `coin` as its preference. A node carries on after it decides, since the others may still need it.
+pub fn Node.advance(edit self, coin: Vote) -> Bool {
+  require @has_quorum()
+
+  heard = @heard()
+  finished = @step
+  @inbox.forget(finished)
+  @step = finished.next()
+  if finished.phase is :prefer {
+    @value = proposal_for(heard, @membership)
+    return false
+  }
+
+  conclusion = conclusion_for(heard, @membership)
+  @value = match conclusion {
+    :decide(vote) | :adopt(vote) => vote
+    :toss => coin
+  }
+
+  if conclusion is :decide(vote) and @decision is none {
+    @decision = Decision { vote, round: finished.round }
+  }
+
+  conclusion is :toss
+}
