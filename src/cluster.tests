@@ -1,0 +1,62 @@
+import random
+import ./messages { Value, preferences, proposals }
+
+// Delivers the messages of a node's current step from these senders, and lets it advance.
+fn Cluster.serve(edit self, receiver: NodeId, senders: [NodeId], coin: Vote) {
+  step = @nodes[receiver].step
+  for sender in senders { @deliver(Delivery { step, sender, receiver }) }
+  @advance(receiver, coin)
+}
+
+test "a node that decides early binds one that would have tossed the other way" {
+  var cluster = Cluster.new(Membership { size: 3, tolerated: 1 }, [:yes, :yes, :no])
+  cluster.serve(0, [0, 1], :no)
+  cluster.serve(1, [0, 1], :no)
+  cluster.serve(2, [1, 2], :no)
+  cluster.serve(0, [0, 1], :no)
+  expect cluster.nodes[0].decision == node.Decision { vote: :yes, round: 1 }
+
+  cluster.serve(2, [1, 2], :no)
+  expect cluster.nodes[2].decision is none and cluster.toss(1, 2) is none
+  expect cluster.sent.get(preferences(2), 2) == :yes
+}
+
+test "a coin shows only once it's tossed" {
+  var cluster = Cluster.new(Membership { size: 2, tolerated: 0 }, [:yes, :no])
+  cluster.serve(0, [0, 1], :yes)
+  cluster.serve(1, [0, 1], :yes)
+  expect cluster.toss(1, 0) is none
+
+  cluster.serve(0, [0, 1], :no)
+  expect cluster.toss(1, 0) == :no and cluster.toss(1, 1) is none
+}
+
+// Delivers a random message from the steps around the receiver's own, so that it may be early, late
+// or a repeat. The receiver then may or may not get to act.
+fn Cluster.move_at_random(edit self, edit rng: random.Rng) {
+  receiver = rng.below(@nodes.size)
+  sender = rng.below(@nodes.size)
+  round = max(@nodes[receiver].step.round + rng.between(-1, 1), 1)
+  step = if rng.chance(0.5) { preferences(round) } else { proposals(round) }
+  if @sent.get(step, sender) is not none { @deliver(Delivery { step, sender, receiver }) }
+  if @nodes[receiver].has_quorum() and rng.chance(0.5) {
+    @advance(receiver, if rng.chance(0.5) { :yes } else { :no })
+  }
+}
+
+type Votes = List<Vote> where 1 <= it.size <= 7
+
+test "all nodes decide alike when they act in any order" (votes: Votes, seed: Int) {
+  var rng = random.new(seed)
+  tolerated = rng.between(0, (votes.size - 1) / 2)
+  var cluster = Cluster.new(Membership { size: votes.size, tolerated }, votes)
+  while cluster.nodes.any(each => each.decision is none) { cluster.move_at_random(edit rng) }
+
+  decisions = cluster.nodes.filter_map(each => each.decision)
+  first = decisions[0]
+  expect votes.has(first.vote)
+  for decision in decisions {
+    expect decision.vote == first.vote and (decision.round - first.round).abs() <= 1
+    if votes.all(vote => vote == first.vote) { expect decision.round == 1 }
+  }
+}
