@@ -11,21 +11,28 @@ pub data Delivery { step: Step, sender: NodeId, receiver: NodeId }
 pub type Cluster {
   pub readonly membership: Membership,
   pub readonly votes: List<Vote>,  // What each node started with.
+  pub readonly round_limit: Round,
   pub readonly nodes: List<Node>,
   pub readonly sent: Mailbox,
   tosses: Map<(Round, NodeId), Vote> = Map(),
 }
 
-pub fn Cluster.new(membership: Membership, votes: [Vote]) -> Cluster {
+pub fn Cluster.new(membership: Membership, votes: [Vote], round_limit: Round) -> Cluster {
   require votes.size == membership.size
 
   nodes = List.filled_by(votes.size, id => Node.new(id, membership, votes[id]))
   var sent = Mailbox.new(votes.size)
   for each in nodes { sent.add(each.message()) }
-  Cluster { membership, votes, nodes, sent }
+  Cluster { membership, votes, round_limit, nodes, sent }
 }
 
-pub fn Cluster.deliver(edit self, delivery: Delivery) {
+// A node stops once it has finished the last round that the limit allows.
+pub fn Cluster.is_running(self, id: NodeId) -> Bool { @nodes[id].step.round <= @round_limit }
+
+pub fn Cluster.can_advance(self, id: NodeId) -> Bool { @is_running(id) and @nodes[id].has_quorum() }
+
+// Returns false if the receiver ignored the message, as late or as a repeat.
+pub fn Cluster.deliver(edit self, delivery: Delivery) -> ignorable Bool {
   Delivery { step, sender, receiver } = delivery
   value = @sent.get(step, sender) else panic("only a message that was sent can be delivered")
   @nodes[receiver].receive(Message { sender, step, value })
@@ -33,9 +40,11 @@ pub fn Cluster.deliver(edit self, delivery: Delivery) {
 
 // Lets a node that has heard a quorum take its step, and sends its next message.
 pub fn Cluster.advance(edit self, id: NodeId, coin: Vote) {
+  require @can_advance(id)
+
   round = @nodes[id].step.round
   if @nodes[id].advance(coin) { @tosses[(round, id)] = coin }
-  @sent.add(@nodes[id].message())
+  if @is_running(id) { @sent.add(@nodes[id].message()) }
 }
 
 // What a node's coin showed in a round, if it has tossed it.

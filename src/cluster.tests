@@ -1,6 +1,8 @@
 import random
 import ./messages { Value, preferences, proposals }
 
+const no_limit = Int.max_value()
+
 // Delivers the messages of a node's current step from these senders, and lets it advance.
 fn Cluster.serve(edit self, receiver: NodeId, senders: [NodeId], coin: Vote) {
   step = @nodes[receiver].step
@@ -9,7 +11,7 @@ fn Cluster.serve(edit self, receiver: NodeId, senders: [NodeId], coin: Vote) {
 }
 
 test "a node that decides early binds one that would have tossed the other way" {
-  var cluster = Cluster.new(Membership { size: 3, tolerated: 1 }, [:yes, :yes, :no])
+  var cluster = Cluster.new(Membership { size: 3, tolerated: 1 }, [:yes, :yes, :no], no_limit)
   cluster.serve(0, [0, 1], :no)
   cluster.serve(1, [0, 1], :no)
   cluster.serve(2, [1, 2], :no)
@@ -22,7 +24,7 @@ test "a node that decides early binds one that would have tossed the other way" 
 }
 
 test "a coin shows only once it's tossed" {
-  var cluster = Cluster.new(Membership { size: 2, tolerated: 0 }, [:yes, :no])
+  var cluster = Cluster.new(Membership { size: 2, tolerated: 0 }, [:yes, :no], no_limit)
   cluster.serve(0, [0, 1], :yes)
   cluster.serve(1, [0, 1], :yes)
   expect cluster.toss(1, 0) is none
@@ -39,7 +41,7 @@ fn Cluster.move_at_random(edit self, edit rng: random.Rng) {
   round = max(@nodes[receiver].step.round + rng.between(-1, 1), 1)
   step = if rng.chance(0.5) { preferences(round) } else { proposals(round) }
   if @sent.get(step, sender) is not none { @deliver(Delivery { step, sender, receiver }) }
-  if @nodes[receiver].has_quorum() and rng.chance(0.5) {
+  if @can_advance(receiver) and rng.chance(0.5) {
     @advance(receiver, if rng.chance(0.5) { :yes } else { :no })
   }
 }
@@ -49,7 +51,7 @@ type Votes = List<Vote> where 1 <= it.size <= 7
 test "all nodes decide alike when they act in any order" (votes: Votes, seed: Int) {
   var rng = random.new(seed)
   tolerated = rng.between(0, (votes.size - 1) / 2)
-  var cluster = Cluster.new(Membership { size: votes.size, tolerated }, votes)
+  var cluster = Cluster.new(Membership { size: votes.size, tolerated }, votes, no_limit)
   while cluster.nodes.any(each => each.decision is none) { cluster.move_at_random(edit rng) }
 
   decisions = cluster.nodes.filter_map(each => each.decision)

@@ -45,18 +45,21 @@ pub fn Tally.of(self, value: Value) -> Size {
 
 pub fn Tally.total(self) -> Int { @yes + @no + @unsure }
 
+pub fn Tally.add(edit self, value: Value) {
+  match value {
+    :yes => @yes += 1
+    :no => @no += 1
+    :unsure => @unsure += 1
+  }
+}
+
 // What each node said in one step.
 type Poll { values: List<Value?>, tally: Tally = Tally {} }
 
 fn Poll.add(edit self, sender: NodeId, value: Value) -> Bool {
   if @values[sender] is not none { return false }
   @values[sender] = value
-  match value {
-    :yes => @tally.yes += 1
-    :no => @tally.no += 1
-    :unsure => @tally.unsure += 1
-  }
-
+  @tally.add(value)
   true
 }
 

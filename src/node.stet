@@ -51,9 +51,11 @@ pub fn Node.new(id: NodeId, membership: Membership, vote: Vote) -> Node {
 // What to send to every node, including this one, at the start and after each `advance`.
 pub fn Node.message(self) -> Message { Message { sender: @id, step: @step, value: @value } }
 
-// Keeps a message for this step or a later one. A late or repeated message changes nothing.
-pub fn Node.receive(edit self, message: Message) {
-  if not message.step.is_before(@step) { @inbox.add(message) }
+// Keeps a message for this step or a later one. Returns false, and changes nothing, if it's late or
+// a repeat.
+pub fn Node.receive(edit self, message: Message) -> ignorable Bool {
+  if message.step.is_before(@step) { return false }
+  @inbox.add(message)
 }
 
 pub fn Node.heard(self) -> Tally { @inbox.tally(@step) }

@@ -1,0 +1,41 @@
+// Plays one run, in which the opponent delivers the messages and the coins settle the rest.
+import ./cluster { Cluster }
+import ./coins { Coins }
+import ./node { Decision }
+import ./opponent
+
+// A run's decision has the round in which its last node decided.
+pub type Outcome = decided(Decision) | undecided
+
+pub data Run { cluster: Cluster, outcome: Outcome, delivered: Int, ignored: Int }
+
+pub fn run(start: Cluster, coins: Coins) -> Run {
+  var cluster = start, delivered = 0, ignored = 0
+  while not is_over(cluster) {
+    for delivery in opponent.next_deliveries(cluster) {
+      delivered += 1
+      if not cluster.deliver(delivery) { ignored += 1 }
+
+      id = delivery.receiver
+      while cluster.can_advance(id) {
+        cluster.advance(id, coins.toss(cluster.nodes[id].step.round, id))
+      }
+    }
+  }
+
+  Run { outcome: outcome_of(cluster), cluster, delivered, ignored }
+}
+
+fn is_over(cluster: Cluster) -> Bool {
+  for id, node in cluster.nodes {
+    if node.decision is none and cluster.is_running(id) { return false }
+  }
+
+  true
+}
+
+fn outcome_of(cluster: Cluster) -> Outcome {
+  if cluster.nodes.any(node => node.decision is none) { return :undecided }
+  last = cluster.nodes.filter_map(node => node.decision).max_by(decision => decision.round)
+  :decided(last else panic("a cluster has at least one node"))
+}

@@ -1,0 +1,59 @@
+import ./coins { Kind, Seed }
+import ./messages { Round, Vote }
+import ./node { Membership }
+
+// Reads votes such as "YYN", and tolerates as many crashes as their number allows.
+fn cluster_of(letters: Str, round_limit: Round = 1000) -> Cluster {
+  votes = letters.bytes.map(letter => if letter == 'Y' { Vote(:yes) } else { Vote(:no) })
+  Cluster.new(Membership { size: votes.size, tolerated: (votes.size - 1) / 2 }, votes, round_limit)
+}
+
+fn mean_rounds(start: Cluster, kind: Kind) -> F64 {
+  var total = 0
+  for seed in 0..400 {
+    :decided(decision) = run(start, Coins { kind, seed }).outcome else panic("it was undecided")
+    total += decision.round
+  }
+
+  F64(total) / 400.0
+}
+
+test "a unanimous start decides in round 1, even if that's the limit" {
+  coins = Coins { kind: each(Kind.all), seed: 1 }
+  size = each(1..=8)
+  (letter, vote) = each(("Y", Vote(:yes)), ("N", Vote(:no)))
+  expect run(cluster_of(letter.repeat(size), round_limit: 1), coins).outcome
+    == :decided(Decision { vote, round: 1 })
+}
+
+test "a divided start is undecided after one round" {
+  finished = run(cluster_of("YYYYN", round_limit: 1), Coins { kind: each(Kind.all), seed: 1 })
+  expect finished.outcome == :undecided
+  expect finished.cluster.nodes.all(node => node.step.round == 2 and node.decision is none)
+}
+
+test "a decision in the last round counts, and one round fewer is undecided" (
+  kind: Kind,
+  seed: Seed,
+) {
+  coins = Coins { kind, seed }
+  outcome = run(cluster_of("YYN"), coins).outcome
+  :decided(decision) = outcome else panic("it was undecided")
+  expect run(cluster_of("YYN", decision.round), coins).outcome == outcome
+  expect run(cluster_of("YYN", decision.round - 1), coins).outcome == :undecided
+}
+
+// The opponent loses only when every coin shows the proposed value, and the nodes then decide in
+// the next round. With n private coins that takes 2^n + 1 rounds on average, and with one, 3. The
+// margins are three standard errors.
+test "the opponent holds out for as long as the theory says" {
+  expect (mean_rounds(cluster_of("YYN"), :private) - 9.0).abs() < 1.2
+  expect (mean_rounds(cluster_of("YYNNY"), :private) - 33.0).abs() < 4.8
+  expect (mean_rounds(cluster_of(each("YYN", "YYNNY", "NNNNNNNNY")), :shared) - 3.0).abs() < 0.22
+}
+
+test "the opponent's repeats reach the nodes, and are ignored" {
+  // Three nodes each take two steps, and hear two senders twice in each.
+  finished = run(cluster_of("YYY"), Coins { kind: :shared, seed: 1 })
+  expect finished.delivered == 24 and finished.ignored == 12
+}
