@@ -14,7 +14,7 @@ pub type Cluster {
   pub readonly round_limit: Round,
   pub readonly nodes: List<Node>,
   pub readonly sent: Mailbox,
-  tosses: Map<(Round, NodeId), Vote> = Map(),
+  pub readonly tosses: Mailbox,  // The coins tossed so far, each under the step that it ended.
 }
 
 pub fn Cluster.new(membership: Membership, votes: [Vote], round_limit: Round) -> Cluster {
@@ -23,7 +23,7 @@ pub fn Cluster.new(membership: Membership, votes: [Vote], round_limit: Round) ->
   nodes = List.filled_by(votes.size, id => Node.new(id, membership, votes[id]))
   var sent = Mailbox.new(votes.size)
   for each in nodes { sent.add(each.message()) }
-  Cluster { membership, votes, round_limit, nodes, sent }
+  Cluster { membership, votes, round_limit, nodes, sent, tosses: Mailbox.new(votes.size) }
 }
 
 // A node stops once it has finished the last round that the limit allows.
@@ -42,10 +42,7 @@ pub fn Cluster.deliver(edit self, delivery: Delivery) -> ignorable Bool {
 pub fn Cluster.advance(edit self, id: NodeId, coin: Vote) {
   require @can_advance(id)
 
-  round = @nodes[id].step.round
-  if @nodes[id].advance(coin) { @tosses[(round, id)] = coin }
+  step = @nodes[id].step
+  if @nodes[id].advance(coin) { @tosses.add(Message { sender: id, step, value: coin }) }
   if @is_running(id) { @sent.add(@nodes[id].message()) }
 }
-
-// What a node's coin showed in a round, if it has tossed it.
-pub fn Cluster.toss(self, round: Round, id: NodeId) -> Vote? { @tosses.get((round, id)) }

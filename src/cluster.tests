@@ -19,7 +19,7 @@ test "a node that decides early binds one that would have tossed the other way" 
   expect cluster.nodes[0].decision == node.Decision { vote: :yes, round: 1 }
 
   cluster.serve(2, [1, 2], :no)
-  expect cluster.nodes[2].decision is none and cluster.toss(1, 2) is none
+  expect cluster.nodes[2].decision is none and cluster.tosses.get(proposals(1), 2) is none
   expect cluster.sent.get(preferences(2), 2) == :yes
 }
 
@@ -27,10 +27,10 @@ test "a coin shows only once it's tossed" {
   var cluster = Cluster.new(Membership { size: 2, tolerated: 0 }, [:yes, :no], no_limit)
   cluster.serve(0, [0, 1], :yes)
   cluster.serve(1, [0, 1], :yes)
-  expect cluster.toss(1, 0) is none
+  expect cluster.tosses.get(proposals(1), 0) is none
 
   cluster.serve(0, [0, 1], :no)
-  expect cluster.toss(1, 0) == :no and cluster.toss(1, 1) is none
+  expect cluster.tosses.get(proposals(1), 0) == :no and cluster.tosses.get(proposals(1), 1) is none
 }
 
 // Delivers a random message from the steps around the receiver's own, so that it may be early, late

@@ -4,7 +4,10 @@ import random
 import ./messages { NodeId, Round, Vote }
 
 // With private coins each node tosses its own. A shared coin shows every node the same in a round.
-pub type Kind = private | shared
+pub table Kind | title: Str {
+  private      | "private coins"
+  shared       | "shared coin"
+}
 
 pub type Seed = Int
 pub data Coins { kind: Kind, seed: Seed }

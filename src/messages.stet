@@ -1,7 +1,12 @@
 // What the nodes say to each other, and a mailbox that counts each sender once.
 
 // A node that has seen no majority proposes `unsure`.
-pub type Value = yes | no | unsure
+pub table Value | letter: Char {
+  yes           | 'Y'
+  no            | 'N'
+  unsure        | '?'
+}
+
 pub type Vote = Value where it is not :unsure
 
 pub fn opposite(vote: Vote) -> Vote {

@@ -1,0 +1,60 @@
+// Writes out what happened in one run, with a row for each round and a letter for each node.
+import unicode
+import ./cluster { Cluster }
+import ./coins { Coins }
+import ./messages { NodeId, Round, Value, preferences, proposals }
+import ./simulation { Run }
+
+pub fn heading(start: Cluster) -> Text {
+  membership = start.membership
+  """
+    {membership.size.with_noun("node")}, of which {membership.tolerated} may crash. Each waits to hear from {membership.quorum()}.
+    Each letter is one node: Y yes, N no, ? saw no majority, . nothing.
+
+    """
+}
+
+pub fn of(run: Run, coins: Coins) -> Text {
+  "Seed {coins.seed}, {coins.kind.title}\n{rounds_table(run)}{verdict(run)}\n"
+}
+
+fn rounds_table(run: Run) -> Text {
+  cluster = run.cluster
+  last_round = match run.outcome {
+    :decided(decision) => decision.round
+    :undecided => cluster.round_limit
+  }
+
+  var rows: List<List<Text>> = [["round", "prefers", "proposes", "tosses", "decides"]]
+  for round in 1..=last_round {
+    rows.push([
+      "{round}",
+      letters(cluster, id => cluster.sent.get(preferences(round), id)),
+      letters(cluster, id => cluster.sent.get(proposals(round), id)),
+      letters(cluster, id => cluster.tosses.get(proposals(round), id)),
+      letters(cluster, id => decided_in(cluster, round, id)),
+    ])
+  }
+
+  unicode.format_table(rows, [:right])
+}
+
+fn letters(cluster: Cluster, value_of: fn(NodeId) -> Value?) -> Text {
+  var text = ""
+  for id in 0..cluster.nodes.size { text.push_char(value_of(id)?.letter else '.') }
+  text
+}
+
+fn decided_in(cluster: Cluster, round: Round, id: NodeId) -> Value? {
+  decision = try cluster.nodes[id].decision
+  if decision.round == round { decision.vote } else { none }
+}
+
+fn verdict(run: Run) -> Text {
+  outcome = match run.outcome {
+    :decided(decision) => "Decided {decision.vote.name} in round {decision.round}."
+    :undecided => "Undecided at the limit of {run.cluster.round_limit.with_noun("round")}."
+  }
+
+  "{outcome} Messages: {run.delivered.with_commas()} delivered, {run.ignored.with_commas()} of them repeated or late."
+}
