@@ -5,13 +5,12 @@ import ./coins { Coins }
 import ./messages { NodeId, Round, Value, preferences, proposals }
 import ./simulation { Run }
 
+pub const legend = "Each letter is one node: Y yes, N no, ? saw no majority, . nothing.\n"
+
 pub fn heading(start: Cluster) -> Text {
   membership = start.membership
-  """
-    {membership.size.with_noun("node")}, of which {membership.tolerated} may crash. Each waits to hear from {membership.quorum()}.
-    Each letter is one node: Y yes, N no, ? saw no majority, . nothing.
-
-    """
+  nodes = membership.size.with_noun("node")
+  "{nodes}, of which {membership.tolerated} may crash. Each waits to hear from {membership.quorum()}.\n"
 }
 
 pub fn of(run: Run, coins: Coins) -> Text {

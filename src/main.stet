@@ -6,6 +6,7 @@ import io
 import ./arguments { Seeds, Votes }
 import ./cluster { Cluster }
 import ./coins { Coins, Kind }
+import ./comparison { Comparison }
 import ./history
 import ./messages { Round }
 import ./node { Membership }
@@ -19,10 +20,15 @@ data Options {
   seeds: SeedList,       // seeds to play, as in 7 or 1..100
   rounds: Round = 1000,  // give up as undecided after this many rounds
   tolerate: Size?,       // how many nodes may crash (default: the most that's under half)
+  summary: Bool,         // leave out the round histories
 }
 
 Options is cli.Cli {
-  votes as "VOTES", seeds as "SEED", rounds as "-r --rounds N", tolerate as "-f --tolerate N"
+  votes as "VOTES",
+  seeds as "SEED",
+  rounds as "-r --rounds N",
+  tolerate as "-f --tolerate N",
+  summary as "-s --summary"
 }
 
 fn starting_cluster(options: Options) -> Cluster {
@@ -38,14 +44,20 @@ fn starting_cluster(options: Options) -> Cluster {
 
 fn play(options: Options, start: Cluster, print: fn([u8]) fails io.Error) {
   print(history.heading(start))
+  if not options.summary { print(history.legend) }
+  var comparison = Comparison.new(start.round_limit)
   for seeds in options.seeds {
     for seed in seeds.first..=seeds.last {
       for kind in Kind.all {
         coins = Coins { kind, seed }
-        print("\n{history.of(simulation.run(start, coins), coins)}")
+        run = simulation.run(start, coins)
+        comparison.add(kind, run.outcome)
+        if not options.summary { print("\n{history.of(run, coins)}") }
       }
     }
   }
+
+  print("\n{comparison.report()}")
 }
 
 fn main() -> u8 {

@@ -13,7 +13,7 @@ fn refusal(message: Str) -> CommandResult {
   CommandResult { exit_code: 2, stderr: "coin-toss: {message} (see --help)\n" }
 }
 
-test "prints each coin's history" with scenarios {
+test "prints each coin's history, and how long it took" with scenarios {
   expected = """
     3 nodes, of which 1 may crash. Each waits to hear from 2.
     Each letter is one node: Y yes, N no, ? saw no majority, . nothing.
@@ -31,6 +31,11 @@ test "prints each coin's history" with scenarios {
         3  YYY      YYY       ...     YYY
     Decided yes in round 3. Messages: 96 delivered, 60 of them repeated or late.
 
+    How the runs ended, and how many rounds they took
+                   runs  yes  no  undecided  fewest  mean  most
+    private coins     1    1   0          0       2   2.0     2
+    shared coin       1    1   0          0       3   3.0     3
+
     """
   with_tool(() => { expect output_of("YYN 1") == expected })
 }
@@ -42,6 +47,14 @@ test "a run that reaches the limit is reported as undecided" with scenarios {
     expect output.contains(
       "    2  NYY      Y??       YYY     ...\nUndecided at the limit of 2 rounds."
     )
+  })
+}
+
+test "--summary prints the same comparison, without the histories" with scenarios {
+  with_tool(() => {
+    full = output_of("YYNNY 1..5 -r 20")
+    lines = full.lines()
+    expect output_of("YYNNY 1..5 -r 20 --summary").lines() == lines[..1] + lines.last_items(5)
   })
 }
 
