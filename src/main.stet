@@ -10,17 +10,19 @@ import ./comparison { Comparison }
 import ./history
 import ./messages { Round }
 import ./node { Membership }
+import ./opponent { Strategy }
 import ./simulation
 
 type SeedList = List<Seeds> where it.size > 0
 
 // Settles a yes-or-no question by Ben-Or's protocol, with private coins and with a shared one.
 data Options {
-  votes: Votes,          // each node's starting vote, as in YYNNY
-  seeds: SeedList,       // seeds to play, as in 7 or 1..100
-  rounds: Round = 1000,  // give up as undecided after this many rounds
-  tolerate: Size?,       // how many nodes may crash (default: the most that's under half)
-  summary: Bool,         // leave out the round histories
+  votes: Votes,                    // each node's starting vote, as in YYNNY
+  seeds: SeedList,                 // seeds to play, as in 7 or 1..100
+  rounds: Round = 1000,            // give up as undecided after this many rounds
+  tolerate: Size?,                 // how many nodes may crash (default: the most that's under half)
+  opponent: Strategy = :lockstep,  // ambush holds nodes back until it has seen a coin
+  summary: Bool,                   // leave out the round histories
 }
 
 Options is cli.Cli {
@@ -28,6 +30,7 @@ Options is cli.Cli {
   seeds as "SEED",
   rounds as "-r --rounds N",
   tolerate as "-f --tolerate N",
+  opponent as "-o --opponent",
   summary as "-s --summary"
 }
 
@@ -50,7 +53,7 @@ fn play(options: Options, start: Cluster, print: fn([u8]) fails io.Error) {
     for seed in seeds.first..=seeds.last {
       for kind in Kind.all {
         coins = Coins { kind, seed }
-        run = simulation.run(start, coins)
+        run = simulation.run(start, coins, options.opponent)
         comparison.add(kind, run.outcome)
         if not options.summary { print("\n{history.of(run, coins)}") }
       }

@@ -77,6 +77,14 @@ test "tolerating no crashes makes every node hear all the others" with scenarios
   })
 }
 
+test "--opponent ambush turns the tables on the shared coin" with scenarios {
+  with_tool(() => {
+    output = output_of("YYN 1 --opponent ambush -r 50")
+    expect output.contains("\nprivate coins     1    1   0          0")
+    expect output.contains("\nshared coin       1    0   0          1")
+  })
+}
+
 test "a wrong command line is refused" with scenarios {
   with_tool(() => {
     expect run_command("Y?N 1") == refusal("VOTES must have a Y or an N for each node, as in YYN")

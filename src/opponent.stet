@@ -5,17 +5,59 @@
 import ./cluster { Cluster, Delivery }
 import ./messages { NodeId, Round, Step, Tally, Vote, opposite, preferences, proposals }
 
-// Returns the next messages to deliver, which give one running node a quorum. It serves whichever
-// node is furthest behind, so all of a step's messages are there to choose from.
-pub fn next_deliveries(cluster: Cluster) -> List<Delivery> {
+// `lockstep` takes all the nodes through each step together. So a round's proposal is fixed before
+// its coins are tossed, and a shared coin matches it half of the time.
+//
+// `ambush` holds a few nodes back in the round before, until the others have tossed. It then uses
+// those few to build a majority against the coin. Aguilera and Toueg describe this attack on a
+// shared coin in "The correctness proof of Ben-Or's randomized consensus algorithm" (2012).
+pub type Strategy = lockstep | ambush
+
+// A node to give a quorum to, and the most of each value that the opponent wants it to hear.
+type Move { receiver: NodeId, wanted: Tally }
+
+// Returns the next messages to deliver, which give one running node a quorum.
+pub fn next_deliveries(cluster: Cluster, strategy: Strategy) -> List<Delivery> {
+  Move { receiver, wanted } = next_move(cluster, strategy)
+  step = cluster.nodes[receiver].step
+  with_repeats(step, choose_senders(cluster, step, wanted), receiver)
+}
+
+// Usually serves the node that's furthest behind, so all of a step's messages are there to choose
+// from.
+fn next_move(cluster: Cluster, strategy: Strategy) -> Move {
   receiver = furthest_behind(cluster)
   step = cluster.nodes[receiver].step
+  if strategy is :ambush and draw_out_coin(cluster, step.next().round) is some(move) { return move }
   wanted = match step.phase {
     :prefer => preferences_to_show(cluster, step.round)
-    :propose => proposals_to_show(cluster, step.round)
+    :propose => proposals_to_show(cluster, step.round, strategy)
   }
 
-  with_repeats(step, choose_senders(cluster, step, wanted), receiver)
+  Move { receiver, wanted }
+}
+
+// As soon as a divided quorum has entered a round, hurries it on to its first toss.
+fn draw_out_coin(cluster: Cluster, round: Round) -> Move? {
+  if tossed(cluster, round) is not none or not can_hide_majority(cluster, round) { return none }
+  quorum = cluster.membership.quorum()
+  (step, wanted) = if cluster.sent.tally(proposals(round)).unsure < quorum {
+    (preferences(round), no_majority(cluster))
+  } else {
+    (proposals(round), Tally { unsure: quorum })
+  }
+
+  Move { receiver: try cluster.nodes.find_where(node => node.step == step), wanted }
+}
+
+fn can_hide_majority(cluster: Cluster, round: Round) -> Bool {
+  sent = cluster.sent.tally(preferences(round))
+  most = no_majority(cluster)
+  min(sent.yes, most.yes) + min(sent.no, most.no) >= cluster.membership.quorum()
+}
+
+fn no_majority(cluster: Cluster) -> Tally {
+  Tally { yes: cluster.membership.majority() - 1, no: cluster.membership.majority() - 1 }
 }
 
 fn furthest_behind(cluster: Cluster) -> NodeId {
@@ -39,29 +81,47 @@ fn preferences_to_show(cluster: Cluster, round: Round) -> Tally {
     if sent.no >= majority { return Tally { no: majority } }
   }
 
-  Tally { yes: majority - 1, no: majority - 1 }
+  no_majority(cluster)
 }
 
-// Has the nodes toss until enough coins have gone against the proposal, and the rest adopt it.
-fn proposals_to_show(cluster: Cluster, round: Round) -> Tally {
+// Shows a node the round's one proposal if it's to adopt that, and otherwise leaves it to toss.
+fn proposals_to_show(cluster: Cluster, round: Round, strategy: Strategy) -> Tally {
   quorum = cluster.membership.quorum()
-  vote = proposed(cluster, round) else return Tally { unsure: quorum }
-  dissenters = cluster.sent.tally(preferences(round + 1)).of(opposite(vote))
-  if dissenters < dissenters_needed(cluster) { return Tally { unsure: quorum } }
-  match vote {
-    :yes => Tally { yes: 1, unsure: quorum - 1 }
-    else => Tally { no: 1, unsure: quorum - 1 }
+  if proposed(cluster, round) is some(vote) and should_adopt(cluster, round, vote, strategy) {
+    var wanted = Tally { unsure: quorum - 1 }
+    wanted.add(vote)
+    return wanted
   }
+
+  Tally { unsure: quorum }
 }
 
-// The smallest minority that can fill up a quorum, so that it shows no majority.
-fn dissenters_needed(cluster: Cluster) -> Int {
-  cluster.membership.quorum() - (cluster.membership.majority() - 1)
+// The nodes toss until enough coins have gone against the proposal, and the rest adopt it.
+fn should_adopt(cluster: Cluster, round: Round, proposal: Vote, strategy: Strategy) -> Bool {
+  // A node that was held back is steered away from the next round's coin.
+  if tossed(cluster, round + 1) is some(coin) { return coin != proposal }
+
+  quorum = cluster.membership.quorum()
+  dissenters_needed = match strategy {
+    // The smallest minority that can fill up a quorum, so that it shows no majority.
+    :lockstep => quorum - (cluster.membership.majority() - 1)
+    // An even split, which the nodes that are held back can tip either way.
+    :ambush => quorum / 2
+  }
+
+  cluster.sent.tally(preferences(round + 1)).of(opposite(proposal)) >= dissenters_needed
 }
 
 fn proposed(cluster: Cluster, round: Round) -> Vote? {
-  sent = cluster.sent.tally(proposals(round))
-  if sent.yes > 0 { :yes } else if sent.no > 0 { :no } else { none }
+  any_vote(cluster.sent.tally(proposals(round)))
+}
+
+fn tossed(cluster: Cluster, round: Round) -> Vote? {
+  any_vote(cluster.tosses.tally(proposals(round)))
+}
+
+fn any_vote(tally: Tally) -> Vote? {
+  if tally.yes > 0 { :yes } else if tally.no > 0 { :no } else { none }
 }
 
 // Returns a quorum of senders with up to the wanted number of each value. If those are too few, it

@@ -2,17 +2,17 @@
 import ./cluster { Cluster }
 import ./coins { Coins }
 import ./node { Decision }
-import ./opponent
+import ./opponent { Strategy }
 
 // A run's decision has the round in which its last node decided.
 pub type Outcome = decided(Decision) | undecided
 
 pub data Run { cluster: Cluster, outcome: Outcome, delivered: Int, ignored: Int }
 
-pub fn run(start: Cluster, coins: Coins) -> Run {
+pub fn run(start: Cluster, coins: Coins, strategy: Strategy = :lockstep) -> Run {
   var cluster = start, delivered = 0, ignored = 0
   while not is_over(cluster) {
-    for delivery in opponent.next_deliveries(cluster) {
+    for delivery in opponent.next_deliveries(cluster, strategy) {
       delivered += 1
       if not cluster.deliver(delivery) { ignored += 1 }
 

@@ -8,10 +8,11 @@ fn cluster_of(letters: Str, round_limit: Round = 1000) -> Cluster {
   Cluster.new(Membership { size: votes.size, tolerated: (votes.size - 1) / 2 }, votes, round_limit)
 }
 
-fn mean_rounds(start: Cluster, kind: Kind) -> F64 {
+fn mean_rounds(start: Cluster, kind: Kind, strategy: Strategy = :lockstep) -> F64 {
   var total = 0
   for seed in 0..400 {
-    :decided(decision) = run(start, Coins { kind, seed }).outcome else panic("it was undecided")
+    :decided(decision) =
+      run(start, Coins { kind, seed }, strategy).outcome else panic("it was undecided")
     total += decision.round
   }
 
@@ -22,7 +23,7 @@ test "a unanimous start decides in round 1, even if that's the limit" {
   coins = Coins { kind: each(Kind.all), seed: 1 }
   size = each(1..=8)
   (letter, vote) = each(("Y", Vote(:yes)), ("N", Vote(:no)))
-  expect run(cluster_of(letter.repeat(size), round_limit: 1), coins).outcome
+  expect run(cluster_of(letter.repeat(size), round_limit: 1), coins, each(Strategy.all)).outcome
     == :decided(Decision { vote, round: 1 })
 }
 
@@ -56,4 +57,23 @@ test "the opponent's repeats reach the nodes, and are ignored" {
   // Three nodes each take two steps, and hear two senders twice in each.
   finished = run(cluster_of("YYY"), Coins { kind: :shared, seed: 1 })
   expect finished.delivered == 24 and finished.ignored == 12
+}
+
+test "an ambush stalls a shared coin, unless its first toss matches the starting majority" {
+  start = cluster_of(each("YYN", "YYNNY", "YYYYNN", "NYYYYYY"), round_limit: 60)
+  coins = Coins { kind: :shared, seed: each(0..12) }
+  expected: Outcome = if coins.toss(1, 0) == :yes {
+    :decided(Decision { vote: :yes, round: 2 })
+  } else {
+    :undecided
+  }
+
+  expect run(start, coins, :ambush).outcome == expected
+}
+
+// With three nodes, a round that has a node held back leads to another such round 14 times in 16,
+// and to one with none held back once. From there it's 6 times in 8, and once. Starting with none
+// held back, that makes 14 divided rounds on average, and one more to decide.
+test "an ambush slows private coins down, but can't stall them" {
+  expect (mean_rounds(cluster_of("YYN"), :private, :ambush) - 15.0).abs() < 2.2
 }
