@@ -44,5 +44,5 @@ pub fn Cluster.advance(edit self, id: NodeId, coin: Vote) {
 
   step = @nodes[id].step
   if @nodes[id].advance(coin) { @tosses.add(Message { sender: id, step, value: coin }) }
-  if @is_running(id) { @sent.add(@nodes[id].message()) }
+  @sent.add(@nodes[id].message())
 }

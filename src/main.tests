@@ -58,6 +58,13 @@ test "--summary prints the same comparison, without the histories" with scenario
   })
 }
 
+test "the opponent plays the last round like any other" with scenarios {
+  with_tool(() => {
+    row = "    1  YYN      Y??       N..     ...\n"
+    expect output_of("YYN 1").contains(row) and output_of("YYN 1 --rounds 1").contains(row)
+  })
+}
+
 test "a unanimous start decides that value in round 1" with scenarios {
   with_tool(() => {
     expect output_of("NNNN 1..3 -r 1").count("Decided no in round 1.") == 6

@@ -39,7 +39,8 @@ fn next_move(cluster: Cluster, strategy: Strategy) -> Move {
 
 // As soon as a divided quorum has entered a round, hurries it on to its first toss.
 fn draw_out_coin(cluster: Cluster, round: Round) -> Move? {
-  if tossed(cluster, round) is not none or not can_hide_majority(cluster, round) { return none }
+  if round > cluster.round_limit or tossed(cluster, round) is not none { return none }
+  if not can_hide_majority(cluster, round) { return none }
   quorum = cluster.membership.quorum()
   (step, wanted) = if cluster.sent.tally(proposals(round)).unsure < quorum {
     (preferences(round), no_majority(cluster))
