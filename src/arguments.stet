@@ -1,6 +1,6 @@
-// The forms in which votes and seeds are written on the command line.
+// The forms in which votes, seeds and crashes are written on the command line.
 import ./coins { Seed }
-import ./messages { Vote }
+import ./messages { Round, Vote }
 
 // A letter for each node, as in YYN.
 pub data Votes { each: List<Vote> } where each.size >= 1
@@ -41,5 +41,23 @@ pub Seeds is FromText {
     first = try before.to_int()
     last = try (after else before).to_int()
     if first <= last { Seeds { first, last } } else { none }
+  }
+}
+
+// A node's position in the votes, from 1, and the first round in which it's silent, as in 2@5.
+pub data Crash { position: Int, round: Round } where position >= 1
+
+pub Crash is Shown {
+  fn text(self) -> Text { "{@position}@{@round}" }
+}
+
+pub Crash is FromText {
+  misfit = "must be a node, or a node and a round, counted from 1, as in 2 or 2@5"
+
+  fn read(text: Str) -> Crash? {
+    (before, after) = text.cut('@')
+    position = try before.to_int()
+    round = try Round.of(try (after else "1").to_int())
+    if position >= 1 { Crash { position, round } } else { none }
   }
 }

@@ -8,26 +8,48 @@ import ./node { Membership, Node }
 // Names a message that has been sent, and the node that's to get it.
 pub data Delivery { step: Step, sender: NodeId, receiver: NodeId }
 
+// For each node that's going to crash, the first round in which it's silent.
+pub type Crashes = Map<NodeId, Round>
+
 pub type Cluster {
   pub readonly membership: Membership,
   pub readonly votes: List<Vote>,  // What each node started with.
   pub readonly round_limit: Round,
+  pub readonly crashes: Crashes,
   pub readonly nodes: List<Node>,
   pub readonly sent: Mailbox,
   pub readonly tosses: Mailbox,  // The coins tossed so far, each under the step that it ended.
 }
 
-pub fn Cluster.new(membership: Membership, votes: [Vote], round_limit: Round) -> Cluster {
-  require votes.size == membership.size
+pub fn Cluster.new(
+  membership: Membership,
+  votes: [Vote],
+  round_limit: Round,
+  crashes: Crashes = Map(),
+) -> Cluster {
+  require votes.size == membership.size, crashes.size <= membership.tolerated
 
   nodes = List.filled_by(votes.size, id => Node.new(id, membership, votes[id]))
   var sent = Mailbox.new(votes.size)
-  for each in nodes { sent.add(each.message()) }
-  Cluster { membership, votes, round_limit, nodes, sent, tosses: Mailbox.new(votes.size) }
+  for id, node in nodes {
+    if not is_down(crashes, id, 1) { sent.add(node.message()) }
+  }
+
+  Cluster { membership, votes, round_limit, crashes, nodes, sent, tosses: Mailbox.new(votes.size) }
 }
 
-// A node stops once it has finished the last round that the limit allows.
-pub fn Cluster.is_running(self, id: NodeId) -> Bool { @nodes[id].step.round <= @round_limit }
+pub fn is_down(crashes: Crashes, id: NodeId, round: Round) -> Bool {
+  crashes.get(id) is some(first) and first <= round
+}
+
+pub fn Cluster.has_crashed(self, id: NodeId) -> Bool {
+  is_down(@crashes, id, @nodes[id].step.round)
+}
+
+// A node stops when it crashes, or once it has finished the last round that the limit allows.
+pub fn Cluster.is_running(self, id: NodeId) -> Bool {
+  @nodes[id].step.round <= @round_limit and not @has_crashed(id)
+}
 
 pub fn Cluster.can_advance(self, id: NodeId) -> Bool { @is_running(id) and @nodes[id].has_quorum() }
 
@@ -44,5 +66,5 @@ pub fn Cluster.advance(edit self, id: NodeId, coin: Vote) {
 
   step = @nodes[id].step
   if @nodes[id].advance(coin) { @tosses.add(Message { sender: id, step, value: coin }) }
-  @sent.add(@nodes[id].message())
+  if not @has_crashed(id) { @sent.add(@nodes[id].message()) }
 }

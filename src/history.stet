@@ -1,11 +1,12 @@
 // Writes out what happened in one run, with a row for each round and a letter for each node.
 import unicode
-import ./cluster { Cluster }
+import ./cluster { Cluster, is_down }
 import ./coins { Coins }
 import ./messages { NodeId, Round, Value, preferences, proposals }
 import ./simulation { Run }
 
-pub const legend = "Each letter is one node: Y yes, N no, ? saw no majority, . nothing.\n"
+pub const legend =
+  "Each letter is one node: Y yes, N no, ? saw no majority, . nothing, x crashed.\n"
 
 pub fn heading(start: Cluster) -> Text {
   membership = start.membership
@@ -28,19 +29,24 @@ fn rounds_table(run: Run) -> Text {
   for round in 1..=last_round {
     rows.push([
       "{round}",
-      letters(cluster, id => cluster.sent.get(preferences(round), id)),
-      letters(cluster, id => cluster.sent.get(proposals(round), id)),
-      letters(cluster, id => cluster.tosses.get(proposals(round), id)),
-      letters(cluster, id => decided_in(cluster, round, id)),
+      letters(cluster, round, id => cluster.sent.get(preferences(round), id)),
+      letters(cluster, round, id => cluster.sent.get(proposals(round), id)),
+      letters(cluster, round, id => cluster.tosses.get(proposals(round), id)),
+      letters(cluster, round, id => decided_in(cluster, round, id)),
     ])
   }
 
   unicode.format_table(rows, [:right])
 }
 
-fn letters(cluster: Cluster, value_of: fn(NodeId) -> Value?) -> Text {
+fn letters(cluster: Cluster, round: Round, value_of: fn(NodeId) -> Value?) -> Text {
   var text = ""
-  for id in 0..cluster.nodes.size { text.push_char(value_of(id)?.letter else '.') }
+  for id in 0..cluster.nodes.size {
+    text.push_char(
+      if is_down(cluster.crashes, id, round) { 'x' } else { value_of(id)?.letter else '.' }
+    )
+  }
+
   text
 }
 

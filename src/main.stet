@@ -3,8 +3,8 @@
 // Plays each seed with private coins and with a shared coin, and prints what happened.
 import cli
 import io
-import ./arguments { Seeds, Votes }
-import ./cluster { Cluster }
+import ./arguments { Crash, Seeds, Votes }
+import ./cluster { Cluster, Crashes }
 import ./coins { Coins, Kind }
 import ./comparison { Comparison }
 import ./history
@@ -17,12 +17,13 @@ type SeedList = List<Seeds> where it.size > 0
 
 // Settles a yes-or-no question by Ben-Or's protocol, with private coins and with a shared one.
 data Options {
-  votes: Votes,                    // each node's starting vote, as in YYNNY
-  seeds: SeedList,                 // seeds to play, as in 7 or 1..100
-  rounds: Round = 1000,            // give up as undecided after this many rounds
-  tolerate: Size?,                 // how many nodes may crash (default: the most that's under half)
+  votes: Votes,  // each node's starting vote, as in YYNNY
+  seeds: SeedList,  // seeds to play, as in 7 or 1..100
+  rounds: Round = 1000,  // give up as undecided after this many rounds
+  tolerate: Size?,  // how many nodes may crash (default: the most that's under half)
+  crashes: List<Crash>,  // silence a node from a round on, as in 2@5, or from the start, as in 2
   opponent: Strategy = :lockstep,  // ambush holds nodes back until it has seen a coin
-  summary: Bool,                   // leave out the round histories
+  summary: Bool,  // leave out the round histories
 }
 
 Options is cli.Cli {
@@ -30,6 +31,7 @@ Options is cli.Cli {
   seeds as "SEED",
   rounds as "-r --rounds N",
   tolerate as "-f --tolerate N",
+  crashes as "-c --crash NODE@ROUND",
   opponent as "-o --opponent",
   summary as "-s --summary"
 }
@@ -39,11 +41,25 @@ fn starting_cluster(options: Options) -> Cluster {
   most_tolerated = (votes.size - 1) / 2
   tolerated = options.tolerate else most_tolerated
   if tolerated > most_tolerated {
-    fail cli.invalid("coin-toss", "--tolerate must be less than half of the nodes")
+    fail invalid("--tolerate must be less than half of the nodes")
   }
 
-  Cluster.new(Membership { size: votes.size, tolerated }, votes, options.rounds)
+  var crashes: Crashes = Map()
+  for crash in options.crashes {
+    id = crash.position - 1
+    if id >= votes.size { fail invalid("--crash names a node that has no vote") }
+    if crashes.has(id) { fail invalid("--crash names a node twice") }
+    crashes[id] = crash.round
+  }
+
+  if crashes.size > tolerated {
+    fail invalid("--crash names more nodes than the {tolerated} tolerated")
+  }
+
+  Cluster.new(Membership { size: votes.size, tolerated }, votes, options.rounds, crashes)
 }
+
+fn invalid(message: LogLine) -> cli.Error { cli.invalid("coin-toss", message) }
 
 fn play(options: Options, start: Cluster, print: fn([u8]) fails io.Error) {
   print(history.heading(start))

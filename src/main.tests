@@ -16,7 +16,7 @@ fn refusal(message: Str) -> CommandResult {
 test "prints each coin's history, and how long it took" with scenarios {
   expected = """
     3 nodes, of which 1 may crash. Each waits to hear from 2.
-    Each letter is one node: Y yes, N no, ? saw no majority, . nothing.
+    Each letter is one node: Y yes, N no, ? saw no majority, . nothing, x crashed.
 
     Seed 1, private coins
     round  prefers  proposes  tosses  decides
@@ -89,6 +89,30 @@ test "--opponent ambush turns the tables on the shared coin" with scenarios {
     output = output_of("YYN 1 --opponent ambush -r 50")
     expect output.contains("\nprivate coins     1    1   0          0")
     expect output.contains("\nshared coin       1    0   0          1")
+  })
+}
+
+test "the others decide without a node that has crashed" with scenarios {
+  with_tool(() => {
+    expect output_of("NYY 1 --crash 1")
+        .count("    1  xYY      xYY       x..     xYY\nDecided yes in round 1.")
+      == 2
+    expect output_of("YYN 1 --crash 3@2").contains(
+      "    1  YYN      Y??       N..     ...\n    2  NYx      ??x       YYx     ..x\n    3  YYx      YYx       ..x     YYx\nDecided yes in round 3."
+    )
+  })
+}
+
+test "a crash that can't happen is refused" with scenarios {
+  with_tool(() => {
+    expect run_command("YYN 1 -c 4") == refusal("--crash names a node that has no vote")
+    expect run_command("YYNNY 1 -c 2 -c 2@3") == refusal("--crash names a node twice")
+    expect run_command("YYN 1 -c 1 -c 2")
+      == refusal("--crash names more nodes than the 1 tolerated")
+    for crash in ["0", "1@0", "1@", "@2"] {
+      expect run_command("YYN 1 -c {crash}")
+        == refusal("--crash must be a node, or a node and a round, counted from 1, as in 2 or 2@5")
+    }
   })
 }
 

@@ -39,7 +39,7 @@ fn next_move(cluster: Cluster, strategy: Strategy) -> Move {
 
 // As soon as a divided quorum has entered a round, hurries it on to its first toss.
 fn draw_out_coin(cluster: Cluster, round: Round) -> Move? {
-  if round > cluster.round_limit or tossed(cluster, round) is not none { return none }
+  if tossed(cluster, round) is not none { return none }
   if not can_hide_majority(cluster, round) { return none }
   quorum = cluster.membership.quorum()
   (step, wanted) = if cluster.sent.tally(proposals(round)).unsure < quorum {
@@ -48,7 +48,8 @@ fn draw_out_coin(cluster: Cluster, round: Round) -> Move? {
     (proposals(round), Tally { unsure: quorum })
   }
 
-  Move { receiver: try cluster.nodes.find_where(node => node.step == step), wanted }
+  receiver = try cluster.nodes.find_where(node => node.step == step and cluster.is_running(node.id))
+  Move { receiver, wanted }
 }
 
 fn can_hide_majority(cluster: Cluster, round: Round) -> Bool {

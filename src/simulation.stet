@@ -4,7 +4,8 @@ import ./coins { Coins }
 import ./node { Decision }
 import ./opponent { Strategy }
 
-// A run's decision has the round in which its last node decided.
+// A run is decided once every node that hasn't crashed has decided. The round is that of the last
+// decision.
 pub type Outcome = decided(Decision) | undecided
 
 pub data Run { cluster: Cluster, outcome: Outcome, delivered: Int, ignored: Int }
@@ -35,7 +36,10 @@ fn is_over(cluster: Cluster) -> Bool {
 }
 
 fn outcome_of(cluster: Cluster) -> Outcome {
-  if cluster.nodes.any(node => node.decision is none) { return :undecided }
+  for id, node in cluster.nodes {
+    if node.decision is none and not cluster.has_crashed(id) { return :undecided }
+  }
+
   last = cluster.nodes.filter_map(node => node.decision).max_by(decision => decision.round)
-  :decided(last else panic("a cluster has at least one node"))
+  :decided(last else panic("fewer than half of the nodes crash"))
 }

@@ -1,5 +1,7 @@
+import random
+import ./cluster { Crashes, is_down }
 import ./coins { Kind, Seed }
-import ./messages { Round, Vote }
+import ./messages { Round, Vote, preferences, proposals }
 import ./node { Membership }
 
 // Reads votes such as "YYN", and tolerates as many crashes as their number allows.
@@ -76,4 +78,34 @@ test "an ambush stalls a shared coin, unless its first toss matches the starting
 // held back, that makes 14 divided rounds on average, and one more to decide.
 test "an ambush slows private coins down, but can't stall them" {
   expect (mean_rounds(cluster_of("YYN"), :private, :ambush) - 15.0).abs() < 2.2
+}
+
+type Votes = List<Vote> where 1 <= it.size <= 9
+
+test "whoever crashes, the others play on until they agree or reach the limit" (
+  votes: Votes,
+  coins: Coins,
+  strategy: Strategy,
+  setup_seed: Int,
+) {
+  var rng = random.new(setup_seed), crashes: Crashes = Map()
+  tolerated = rng.between(0, (votes.size - 1) / 2)
+  for _ in 0..rng.between(0, tolerated) { crashes[rng.below(votes.size)] = rng.between(1, 5) }
+  limit = rng.between(1, 12)
+  start = Cluster.new(Membership { size: votes.size, tolerated }, votes, limit, crashes)
+  Run { cluster, outcome, .. } = run(start, coins, strategy)
+
+  for id, node in cluster.nodes {
+    if crashes.get(id) is some(round) { expect cluster.sent.get(preferences(round), id) is none }
+    match outcome {
+      :decided(last) => if node.decision is some(decision) {
+        expect decision.vote == last.vote and decision.round <= last.round <= limit
+      } else {
+        expect is_down(crashes, id, last.round + 1)
+      }
+      :undecided => if node.decision is none and not is_down(crashes, id, limit) {
+        expect cluster.sent.get(proposals(limit), id) is not none and node.step.round == limit + 1
+      }
+    }
+  }
 }
