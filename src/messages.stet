@@ -60,6 +60,9 @@ pub fn Tally.add(edit self, value: Value) {
 
 // What each node said in one step.
 type Poll { values: List<Value?>, tally: Tally = Tally {} }
+  claim @tally.yes == @values.count(value => value == :yes)
+  claim @tally.no == @values.count(value => value == :no)
+  claim @tally.unsure == @values.count(value => value == :unsure)
 
 fn Poll.add(edit self, sender: NodeId, value: Value) -> Bool {
   if @values[sender] is not none { return false }
@@ -70,6 +73,7 @@ fn Poll.add(edit self, sender: NodeId, value: Value) -> Bool {
 
 // Holds at most one message from each sender for each step.
 pub type Mailbox { pub readonly node_count: Size, polls: Map<Step, Poll> = Map() }
+  claim every _, poll in @polls { poll.values.size == @node_count }
 
 pub fn Mailbox.new(node_count: Size) -> Mailbox { Mailbox { node_count } }
 
@@ -83,6 +87,17 @@ pub fn Mailbox.tally(self, step: Step) -> Tally { @polls.get(step)?.tally else T
 // Returns false, and changes nothing, if the sender has already been heard in that step.
 pub fn Mailbox.add(edit self, message: Message) -> ignorable Bool {
   require message.sender < @node_count
+  claim @node_count == old @node_count
+  claim result == ((old self).get(message.step, message.sender) is none)
+  claim every step: Step, sender: NodeId {
+    is_added = result and step == message.step and sender == message.sender
+    @get(step, sender) == if is_added { message.value } else { (old self).get(step, sender) }
+  }
+
+  claim every step: Step, value: Value {
+    is_added = result and step == message.step and value == message.value
+    @tally(step).of(value) == (old self).tally(step).of(value) + Int(is_added)
+  }
 
   if not @polls.has(message.step) {
     @polls[message.step] = Poll { values: List.filled(@node_count, none) }
@@ -91,4 +106,50 @@ pub fn Mailbox.add(edit self, message: Message) -> ignorable Bool {
   @polls[message.step].add(message.sender, message.value)
 }
 
-pub fn Mailbox.forget(edit self, step: Step) { _ = @polls.swap_remove(step) }
+pub fn Mailbox.forget(edit self, step: Step) {
+  claim @node_count == old @node_count and @is_within(old self)
+
+  _ = @polls.swap_remove(step)
+}
+
+// Every message in this mailbox is also in the other.
+pub spec fn Mailbox.is_within(self, other: Mailbox) -> Bool {
+  @node_count == other.node_count and every step: Step, sender: NodeId {
+    @get(step, sender) is none or @get(step, sender) == other.get(step, sender)
+  }
+}
+
+pub proof fn counts_each_node_once(mailbox: Mailbox, step: Step) {
+  claim mailbox.tally(step).total() <= mailbox.node_count
+
+  if mailbox.polls.get(step) is some(poll) { counts_fit(poll.values) }
+}
+
+pub proof fn counts_no_more_than(inner: Mailbox, outer: Mailbox, step: Step) {
+  require inner.is_within(outer)
+  claim every value: Value { inner.tally(step).of(value) <= outer.tally(step).of(value) }
+
+  if inner.polls.get(step) is some(few) {
+    all = if outer.polls.get(step) is some(poll) { poll.values } else { few.values }
+    prove every sender in 0..inner.node_count { inner.get(step, sender) == few.values[sender] }
+    prove every sender in 0..inner.node_count {
+      few.values[sender] is none or few.values[sender] == all[sender]
+    }
+
+    counts_grow(few.values, all, :yes)
+    counts_grow(few.values, all, :no)
+    counts_grow(few.values, all, :unsure)
+  }
+}
+
+proof fn counts_fit(values: [Value?]) {
+  claim values.count(value => value == :yes)
+      + values.count(value => value == :no)
+      + values.count(value => value == :unsure)
+    <= values.size
+}
+
+proof fn counts_grow(few: [Value?], all: [Value?], counted: Value) {
+  require few.size == all.size, every i in 0..few.size { few[i] is none or few[i] == all[i] }
+  claim few.count(value => value == counted) <= all.count(value => value == counted)
+}
