@@ -4,6 +4,7 @@
 // arrives next, so a message can be delayed for ever, reordered or repeated, but never forged.
 import ./messages { Mailbox, Message, NodeId, Round, Step, Vote }
 import ./node { Membership, Node }
+import ./safety { messages_have_grounds, node_has_grounds }
 
 // Names a message that has been sent, and the node that's to get it.
 pub data Delivery { step: Step, sender: NodeId, receiver: NodeId }
@@ -20,6 +21,10 @@ pub type Cluster {
   pub readonly sent: Mailbox,
   pub readonly tosses: Mailbox,  // The coins tossed so far, each under the step that it ended.
 }
+  claim @nodes.size == @membership.size
+  claim every id, node in @nodes { node.id == id and node.membership == @membership }
+  claim messages_have_grounds(@sent, @membership, @votes)
+  claim every node in @nodes { node_has_grounds(node, @sent) }
 
 pub fn Cluster.new(
   membership: Membership,
@@ -66,5 +71,7 @@ pub fn Cluster.advance(edit self, id: NodeId, coin: Vote) {
 
   step = @nodes[id].step
   if @nodes[id].advance(coin) { @tosses.add(Message { sender: id, step, value: coin }) }
+  proof safety.advance_has_grounds((old @nodes)[id], @nodes[id], @sent, @votes, coin)
   if not @has_crashed(id) { @sent.add(@nodes[id].message()) }
+  proof safety.grounds_last(old @sent, @sent, @membership, @votes)
 }

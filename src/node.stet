@@ -66,6 +66,12 @@ pub fn Node.has_quorum(self) -> Bool { @heard().total() >= @membership.quorum() 
 // `coin` as its preference. A node carries on after it decides, since the others may still need it.
 pub fn Node.advance(edit self, coin: Vote) -> Bool {
   require @has_quorum()
+  claim follows_rules(old self, self, coin)
+  claim result
+    == ((old @step).phase is :propose and (old self).heard().yes + (old self).heard().no == 0)
+
+  // A decision is never taken back.
+  claim if old @decision is not none { @decision == old @decision }
 
   heard = @heard()
   finished = @step
@@ -87,4 +93,40 @@ pub fn Node.advance(edit self, coin: Vote) -> Bool {
   }
 
   conclusion is :toss
+}
+
+// One step of the protocol, as Ben-Or states it.
+pub spec fn follows_rules(before: Node, after: Node, coin: Vote) -> Bool {
+  heard = before.heard()
+  size = before.membership.size
+  tolerated = before.membership.tolerated
+  round = before.step.round
+  if after.id != before.id or after.membership != before.membership { return false }
+  if not after.inbox.is_within(before.inbox) { return false }
+
+  if before.step.phase is :prefer {
+    return after.step.round == round
+      and after.step.phase is :propose
+      and after.decision == before.decision
+      and if 2 * heard.yes > size or 2 * heard.no > size {
+        after.value is not :unsure and 2 * heard.of(after.value) > size
+      } else {
+        after.value is :unsure
+      }
+  }
+
+  after.step.round == round + 1
+    and after.step.phase is :prefer
+    and (if heard.yes + heard.no == 0 {
+      after.value == coin
+    } else {
+      after.value is not :unsure and heard.of(after.value) > 0
+    })
+    and if before.decision is none and (heard.yes > tolerated or heard.no > tolerated) {
+      after.decision is some(decision)
+        and decision.round == round
+        and heard.of(decision.vote) > tolerated
+    } else {
+      after.decision == before.decision
+    }
 }

@@ -1,0 +1,116 @@
+// Why the nodes agree. Nothing here runs.
+//
+// The argument is about the set of all messages ever sent, which only grows. Each message has
+// grounds in earlier ones, and so does each decision. A Cluster keeps that true at every step, and
+// the lemmas show what follows from it.
+import ./messages { Mailbox, Round, Step, Value, Vote, opposite, preferences, proposals }
+import ./node { Decision, Membership, Node }
+
+spec fn preferring(sent: Mailbox, round: Round, value: Value) -> Int {
+  sent.tally(preferences(round)).of(value)
+}
+
+spec fn proposing(sent: Mailbox, round: Round, value: Value) -> Int {
+  sent.tally(proposals(round)).of(value)
+}
+
+spec fn has_majority(sent: Mailbox, round: Round, value: Value) -> Bool {
+  2 * preferring(sent, round, value) > sent.node_count
+}
+
+spec fn is_divided(sent: Mailbox, round: Round) -> Bool {
+  preferring(sent, round, :yes) > 0 and preferring(sent, round, :no) > 0
+}
+
+// Whether a node that follows the rules could say this, given what has been sent.
+pub spec fn may_say(
+  sent: Mailbox,
+  membership: Membership,
+  votes: [Vote],
+  step: Step,
+  value: Value,
+) -> Bool {
+  if step.phase is :propose {
+    return if value is :unsure {
+      is_divided(sent, step.round)
+    } else {
+      has_majority(sent, step.round, value)
+    }
+  }
+
+  if value is :unsure { return false }
+  if step.round == 1 {
+    return any vote in votes { vote == value }
+  }
+
+  // It either took up a proposal, or heard a whole quorum with none and tossed.
+  has_majority(sent, step.round - 1, value)
+    or proposing(sent, step.round - 1, :unsure) >= membership.size - membership.tolerated
+}
+
+pub spec fn messages_have_grounds(sent: Mailbox, membership: Membership, votes: [Vote]) -> Bool {
+  sent.node_count == membership.size and every step: Step, value: Value {
+    if sent.tally(step).of(value) > 0 { may_say(sent, membership, votes, step, value) }
+  }
+}
+
+// The round in which a node decided, or else the one that it's still trying in.
+pub spec fn deciding_round(node: Node) -> Round {
+  if node.decision is some(decision) { decision.round } else { node.step.round }
+}
+
+// A node has heard only what was sent. It has decided only on more proposals than there can be
+// crashes, and has put off deciding only after a divided round.
+pub spec fn node_has_grounds(node: Node, sent: Mailbox) -> Bool {
+  node.inbox.is_within(sent)
+    and (deciding_round(node) == 1 or is_divided(sent, deciding_round(node) - 1))
+    and if node.decision is some(decision) {
+      proposing(sent, decision.round, decision.vote) > node.membership.tolerated
+    }
+}
+
+// Sending more takes away nobody's grounds.
+pub proof fn grounds_last(before: Mailbox, after: Mailbox, membership: Membership, votes: [Vote]) {
+  require before.is_within(after)
+  claim every step: Step, value: Value {
+    if may_say(before, membership, votes, step, value) {
+      may_say(after, membership, votes, step, value)
+    }
+  }
+
+  claim every node: Node {
+    if node_has_grounds(node, before) { node_has_grounds(node, after) }
+  }
+
+  prove every step: Step, value: Value {
+    before.tally(step).of(value) <= after.tally(step).of(value)
+  } by {
+    messages.counts_no_more_than(before, after, step)
+  }
+}
+
+// A node that has grounds for its state has grounds for its next state, and for its next message.
+pub proof fn advance_has_grounds(
+  before: Node,
+  after: Node,
+  sent: Mailbox,
+  votes: [Vote],
+  coin: Vote,
+) {
+  require messages_have_grounds(sent, before.membership, votes), node_has_grounds(before, sent)
+  require before.has_quorum(), node.follows_rules(before, after, coin)
+  claim node_has_grounds(after, sent)
+  claim may_say(sent, before.membership, votes, after.step, after.value)
+
+  round = before.step.round
+  messages.counts_no_more_than(before.inbox, sent, before.step)
+  prove every value: Value {
+    if before.heard().of(value) > 0 { may_say(sent, before.membership, votes, before.step, value) }
+  }
+
+  prove if before.heard().yes > 0 { may_say(sent, before.membership, votes, before.step, :yes) }
+  prove if before.heard().no > 0 { may_say(sent, before.membership, votes, before.step, :no) }
+  prove if before.heard().unsure > 0 {
+    may_say(sent, before.membership, votes, before.step, :unsure)
+  }
+}
