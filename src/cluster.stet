@@ -75,3 +75,39 @@ pub fn Cluster.advance(edit self, id: NodeId, coin: Vote) {
   if not @has_crashed(id) { @sent.add(@nodes[id].message()) }
   proof safety.grounds_last(old @sent, @sent, @membership, @votes)
 }
+
+// This holds for every Cluster, and so after any deliveries, crashes and coins.
+pub proof fn nodes_agree(cluster: Cluster) {
+  // No two nodes ever decide differently.
+  claim every a in cluster.nodes {
+    every b in cluster.nodes {
+      if a.decision is some(first) and b.decision is some(second) { first.vote == second.vote }
+    }
+  } by {
+    safety.follows_decision(cluster.sent, cluster.votes, a, b)
+    safety.follows_decision(cluster.sent, cluster.votes, b, a)
+  }
+
+  // Once a node has decided, no node gets past the next round without deciding.
+  claim every a in cluster.nodes {
+    every b in cluster.nodes {
+      if a.decision is some(first) { safety.deciding_round(b) <= first.round + 1 }
+    }
+  } by {
+    safety.follows_decision(cluster.sent, cluster.votes, a, b)
+  }
+}
+
+// After a unanimous start, each node has decided that value in round 1, or is still in round 1.
+pub proof fn unanimity_wins_at_once(cluster: Cluster, vote: Vote) {
+  require every each in cluster.votes { each == vote }
+  claim every node in cluster.nodes {
+    if node.decision is some(decision) {
+      decision.vote == vote and decision.round == 1
+    } else {
+      node.step.round == 1
+    }
+  } by {
+    safety.follows_unanimity(cluster.sent, cluster.votes, vote, node)
+  }
+}

@@ -114,3 +114,96 @@ pub proof fn advance_has_grounds(
     may_say(sent, before.membership, votes, before.step, :unsure)
   }
 }
+
+// Two majorities would share a node, which prefers only one value in a round.
+proof fn only_one_majority(sent: Mailbox, round: Round) {
+  claim not (has_majority(sent, round, :yes) and has_majority(sent, round, :no))
+
+  messages.counts_each_node_once(sent, preferences(round))
+}
+
+// Once nobody prefers a value, nobody proposes it or tosses, so it never comes back.
+proof fn stays_gone(
+  sent: Mailbox,
+  membership: Membership,
+  votes: [Vote],
+  vote: Vote,
+  gone: Round,
+  later: Round,
+) {
+  require messages_have_grounds(sent, membership, votes)
+  require gone <= later, preferring(sent, gone, vote) == 0
+  claim preferring(sent, later, vote) == 0
+  decreases later
+
+  if gone < later {
+    stays_gone(sent, membership, votes, vote, gone, later - 1)
+    prove proposing(sent, later - 1, :unsure) == 0
+    prove not may_say(sent, membership, votes, preferences(later), vote)
+  }
+}
+
+// A value with enough proposals to decide on leaves no quorum that's all unsure. So nobody tosses,
+// and the other value is gone from the next round on.
+proof fn decision_binds(
+  sent: Mailbox,
+  membership: Membership,
+  votes: [Vote],
+  decision: Decision,
+  later: Round,
+) {
+  require messages_have_grounds(sent, membership, votes)
+  require proposing(sent, decision.round, decision.vote) > membership.tolerated
+  require decision.round < later
+  claim preferring(sent, later, opposite(decision.vote)) == 0
+
+  other = opposite(decision.vote)
+  prove has_majority(sent, decision.round, decision.vote)
+  only_one_majority(sent, decision.round)
+  messages.counts_each_node_once(sent, proposals(decision.round))
+  prove not may_say(sent, membership, votes, preferences(decision.round + 1), other)
+  stays_gone(sent, membership, votes, other, decision.round + 1, later)
+}
+
+// A node that has decided leaves any other node only the same value, and one more round to find it.
+pub proof fn follows_decision(sent: Mailbox, votes: [Vote], leader: Node, follower: Node) {
+  require messages_have_grounds(sent, leader.membership, votes)
+  require leader.membership == follower.membership
+  require node_has_grounds(leader, sent), node_has_grounds(follower, sent)
+  claim if leader.decision is some(first) { deciding_round(follower) <= first.round + 1 }
+  claim if leader.decision is some(first) and follower.decision is some(second) {
+    first.round > second.round or first.vote == second.vote
+  }
+
+  if leader.decision is some(first) {
+    if deciding_round(follower) - 1 > first.round {
+      decision_binds(sent, leader.membership, votes, first, deciding_round(follower) - 1)
+    }
+
+    if follower.decision is some(second) {
+      prove has_majority(sent, first.round, first.vote)
+      prove has_majority(sent, second.round, second.vote)
+      only_one_majority(sent, first.round)
+      if first.round < second.round {
+        decision_binds(sent, leader.membership, votes, first, second.round)
+      }
+    }
+  }
+}
+
+// After a unanimous start, no round is divided, so a node can't get past round 1 undecided.
+pub proof fn follows_unanimity(sent: Mailbox, votes: [Vote], vote: Vote, follower: Node) {
+  require messages_have_grounds(sent, follower.membership, votes), node_has_grounds(follower, sent)
+  require every each in votes { each == vote }
+  claim deciding_round(follower) == 1
+  claim if follower.decision is some(decision) { decision.vote == vote }
+
+  prove not may_say(sent, follower.membership, votes, preferences(1), opposite(vote))
+  prove preferring(sent, 1, opposite(vote)) == 0
+
+  if deciding_round(follower) > 1 {
+    stays_gone(sent, follower.membership, votes, opposite(vote), 1, deciding_round(follower) - 1)
+  }
+
+  if follower.decision is some(decision) { prove has_majority(sent, decision.round, decision.vote) }
+}
