@@ -25,6 +25,22 @@ pub type Cluster {
   claim every id, node in @nodes { node.id == id and node.membership == @membership }
   claim messages_have_grounds(@sent, @membership, @votes)
   claim every node in @nodes { node_has_grounds(node, @sent) }
+  // Nobody plays, or decides, in a round past the limit.
+  claim every node in @nodes {
+    node.step.round <= @round_limit + 1
+      and if node.decision is some(decision) { decision.round <= @round_limit }
+  }
+
+// The later cluster has the same setup, and none of its nodes has taken back a decision.
+pub spec fn Cluster.continues(self, earlier: Cluster) -> Bool {
+  @membership == earlier.membership
+    and @votes == earlier.votes
+    and @round_limit == earlier.round_limit
+    and identical(@crashes, earlier.crashes)
+    and every id, node in earlier.nodes {
+      node.decision is none or @nodes[id].decision == node.decision
+    }
+}
 
 pub fn Cluster.new(
   membership: Membership,
@@ -33,6 +49,8 @@ pub fn Cluster.new(
   crashes: Crashes = Map(),
 ) -> Cluster {
   require votes.size == membership.size, crashes.size <= membership.tolerated
+  claim result.membership == membership and result.votes == votes
+  claim result.round_limit == round_limit and identical(result.crashes, crashes)
 
   nodes = List.filled_by(votes.size, id => Node.new(id, membership, votes[id]))
   var sent = Mailbox.new(votes.size)
@@ -60,6 +78,8 @@ pub fn Cluster.can_advance(self, id: NodeId) -> Bool { @is_running(id) and @node
 
 // Returns false if the receiver ignored the message, as late or as a repeat.
 pub fn Cluster.deliver(edit self, delivery: Delivery) -> ignorable Bool {
+  claim @continues(old self)
+
   Delivery { step, sender, receiver } = delivery
   value = @sent.get(step, sender) else panic("only a message that was sent can be delivered")
   @nodes[receiver].receive(Message { sender, step, value })
@@ -68,6 +88,7 @@ pub fn Cluster.deliver(edit self, delivery: Delivery) -> ignorable Bool {
 // Lets a node that has heard a quorum take its step, and sends its next message.
 pub fn Cluster.advance(edit self, id: NodeId, coin: Vote) {
   require @can_advance(id)
+  claim @continues(old self)
 
   step = @nodes[id].step
   if @nodes[id].advance(coin) { @tosses.add(Message { sender: id, step, value: coin }) }

@@ -1,7 +1,8 @@
 // Plays one run, in which the opponent delivers the messages and the coins settle the rest.
-import ./cluster { Cluster }
+import ./cluster { Cluster, nodes_agree, unanimity_wins_at_once }
 import ./coins { Coins }
-import ./node { Decision }
+import ./messages { Vote }
+import ./node { Decision, Node }
 import ./opponent { Strategy }
 
 // A run is decided once every node that hasn't crashed has decided. The round is that of the last
@@ -11,23 +12,76 @@ pub type Outcome = decided(Decision) | undecided
 pub data Run { cluster: Cluster, outcome: Outcome, delivered: Int, ignored: Int }
 
 pub fn run(start: Cluster, coins: Coins, strategy: Strategy = :lockstep) -> Run {
+  claim result.cluster.continues(start)
+  claim describes(result.outcome, result.cluster)
+
+  // A unanimous start decides that value in the first round.
+  claim every vote: Vote {
+    if every each in start.votes { each == vote } {
+      result.outcome == :decided(Decision { vote, round: 1 })
+    }
+  }
+
   var cluster = start, delivered = 0, ignored = 0
   while not is_over(cluster) {
+    invariant cluster.continues(start)
+
     for delivery in opponent.next_deliveries(cluster, strategy) {
+      invariant cluster.continues(start)
+
       delivered += 1
       if not cluster.deliver(delivery) { ignored += 1 }
 
       id = delivery.receiver
       while cluster.can_advance(id) {
+        invariant cluster.continues(start)
+
         cluster.advance(id, coins.toss(cluster.nodes[id].step.round, id))
       }
     }
   }
 
-  Run { outcome: outcome_of(cluster), cluster, delivered, ignored }
+  outcome = outcome_of(cluster)
+  prove every vote: Vote {
+    if every each in start.votes { each == vote } {
+      outcome == :decided(Decision { vote, round: 1 })
+    }
+  } by {
+    unanimity_wins_at_once(cluster, vote)
+  }
+
+  Run { outcome, cluster, delivered, ignored }
+}
+
+// What a reported outcome says about the nodes.
+pub spec fn describes(outcome: Outcome, cluster: Cluster) -> Bool {
+  match outcome {
+    :decided(last) => last.round <= cluster.round_limit
+      and (any node in cluster.nodes { node.decision == last })
+      and every node in cluster.nodes {
+        if node.decision is some(decision) {
+          decision.vote == last.vote and decision.round <= last.round
+        } else {
+          has_crashed(node, cluster)
+        }
+      }
+    :undecided => any node in cluster.nodes {
+      node.decision is none
+        and not has_crashed(node, cluster)
+        and node.step.round == cluster.round_limit + 1
+    }
+  }
+}
+
+spec fn has_crashed(node: Node, cluster: Cluster) -> Bool {
+  cluster.crashes.has(node.id) and cluster.crashes[node.id] <= node.step.round
 }
 
 fn is_over(cluster: Cluster) -> Bool {
+  claim result == every node in cluster.nodes {
+    node.decision is not none or has_crashed(node, cluster) or node.step.round > cluster.round_limit
+  }
+
   for id, node in cluster.nodes {
     if node.decision is none and cluster.is_running(id) { return false }
   }
@@ -36,6 +90,10 @@ fn is_over(cluster: Cluster) -> Bool {
 }
 
 fn outcome_of(cluster: Cluster) -> Outcome {
+  proved require is_over(cluster)
+  claim describes(result, cluster)
+
+  proof nodes_agree(cluster)
   for id, node in cluster.nodes {
     if node.decision is none and not cluster.has_crashed(id) { return :undecided }
   }
