@@ -121,8 +121,6 @@ pub spec fn Mailbox.is_within(self, other: Mailbox) -> Bool {
 
 pub proof fn counts_each_node_once(mailbox: Mailbox, step: Step) {
   claim mailbox.tally(step).total() <= mailbox.node_count
-
-  if mailbox.polls.get(step) is some(poll) { counts_fit(poll.values) }
 }
 
 pub proof fn counts_no_more_than(inner: Mailbox, outer: Mailbox, step: Step) {
@@ -140,13 +138,6 @@ pub proof fn counts_no_more_than(inner: Mailbox, outer: Mailbox, step: Step) {
     counts_grow(few.values, all, :no)
     counts_grow(few.values, all, :unsure)
   }
-}
-
-proof fn counts_fit(values: [Value?]) {
-  claim values.count(value => value == :yes)
-      + values.count(value => value == :no)
-      + values.count(value => value == :unsure)
-    <= values.size
 }
 
 proof fn counts_grow(few: [Value?], all: [Value?], counted: Value) {

@@ -102,24 +102,7 @@ pub proof fn advance_has_grounds(
   claim node_has_grounds(after, sent)
   claim may_say(sent, before.membership, votes, after.step, after.value)
 
-  round = before.step.round
   messages.counts_no_more_than(before.inbox, sent, before.step)
-  prove every value: Value {
-    if before.heard().of(value) > 0 { may_say(sent, before.membership, votes, before.step, value) }
-  }
-
-  prove if before.heard().yes > 0 { may_say(sent, before.membership, votes, before.step, :yes) }
-  prove if before.heard().no > 0 { may_say(sent, before.membership, votes, before.step, :no) }
-  prove if before.heard().unsure > 0 {
-    may_say(sent, before.membership, votes, before.step, :unsure)
-  }
-}
-
-// Two majorities would share a node, which prefers only one value in a round.
-proof fn only_one_majority(sent: Mailbox, round: Round) {
-  claim not (has_majority(sent, round, :yes) and has_majority(sent, round, :no))
-
-  messages.counts_each_node_once(sent, preferences(round))
 }
 
 // Once nobody prefers a value, nobody proposes it or tosses, so it never comes back.
@@ -136,11 +119,7 @@ proof fn stays_gone(
   claim preferring(sent, later, vote) == 0
   decreases later
 
-  if gone < later {
-    stays_gone(sent, membership, votes, vote, gone, later - 1)
-    prove proposing(sent, later - 1, :unsure) == 0
-    prove not may_say(sent, membership, votes, preferences(later), vote)
-  }
+  if gone < later { stays_gone(sent, membership, votes, vote, gone, later - 1) }
 }
 
 // A value with enough proposals to decide on leaves no quorum that's all unsure. So nobody tosses,
@@ -158,10 +137,13 @@ proof fn decision_binds(
   claim preferring(sent, later, opposite(decision.vote)) == 0
 
   other = opposite(decision.vote)
+
+  // Two majorities would share a node, so nobody can have proposed the other value.
   prove has_majority(sent, decision.round, decision.vote)
-  only_one_majority(sent, decision.round)
+    and not has_majority(sent, decision.round, other)
+
+  // And too few nodes are left to make a quorum that's all unsure.
   messages.counts_each_node_once(sent, proposals(decision.round))
-  prove not may_say(sent, membership, votes, preferences(decision.round + 1), other)
   stays_gone(sent, membership, votes, other, decision.round + 1, later)
 }
 
@@ -181,9 +163,6 @@ pub proof fn follows_decision(sent: Mailbox, votes: [Vote], leader: Node, follow
     }
 
     if follower.decision is some(second) {
-      prove has_majority(sent, first.round, first.vote)
-      prove has_majority(sent, second.round, second.vote)
-      only_one_majority(sent, first.round)
       if first.round < second.round {
         decision_binds(sent, leader.membership, votes, first, second.round)
       }
@@ -198,12 +177,7 @@ pub proof fn follows_unanimity(sent: Mailbox, votes: [Vote], vote: Vote, followe
   claim deciding_round(follower) == 1
   claim if follower.decision is some(decision) { decision.vote == vote }
 
-  prove not may_say(sent, follower.membership, votes, preferences(1), opposite(vote))
-  prove preferring(sent, 1, opposite(vote)) == 0
-
   if deciding_round(follower) > 1 {
     stays_gone(sent, follower.membership, votes, opposite(vote), 1, deciding_round(follower) - 1)
   }
-
-  if follower.decision is some(decision) { prove has_majority(sent, decision.round, decision.vote) }
 }

@@ -24,18 +24,12 @@ pub fn run(start: Cluster, coins: Coins, strategy: Strategy = :lockstep) -> Run 
 
   var cluster = start, delivered = 0, ignored = 0
   while not is_over(cluster) {
-    invariant cluster.continues(start)
-
     for delivery in opponent.next_deliveries(cluster, strategy) {
-      invariant cluster.continues(start)
-
       delivered += 1
       if not cluster.deliver(delivery) { ignored += 1 }
 
       id = delivery.receiver
       while cluster.can_advance(id) {
-        invariant cluster.continues(start)
-
         cluster.advance(id, coins.toss(cluster.nodes[id].step.round, id))
       }
     }
