@@ -12,3 +12,13 @@
 5. The opponent only delays and repeats. It can't forge a message, and it can't see a coin before a node has tossed it.
 6. Nobody waits for a crashed node: the others carry on, with no timeout.
 7. The same votes, options and seed always give the same history.
+
+## Other rules
+- A run takes as many rounds as its slowest node needed to decide.
+- A run is undecided if any node that hasn't crashed is undecided at the limit, even if others have decided. Their decisions still show in the history.
+- A node keeps taking part after it decides, since others may need it for a quorum.
+- A node's message to itself goes through the network, and the opponent may delay it like any other.
+- A crash falls between rounds. What the node sent before then can still be delivered, and a decision that it made still counts.
+- A toss depends only on the seed, the round and, for private coins, the node. The opponents use no randomness.
+- Votes may be in either case. A seed is any 64-bit integer, a range includes both of its ends, and a seed that's given twice is played twice.
+- The exit code is 0 even if runs are undecided, 2 for a wrong command line, and 101 if output was lost.
