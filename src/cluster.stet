@@ -2,8 +2,8 @@
 //
 // The network keeps every message that has been sent. Whoever drives the cluster chooses which one
 // arrives next, so a message can be delayed for ever, reordered or repeated, but never forged.
-import ./messages { Mailbox, Message, NodeId, Round, Step, Vote }
-import ./node { Membership, Node }
+import ./messages { Mailbox, Message, NodeId, Round, Step, Vote, preferences }
+import ./node { Membership, Node, follows_rules, only_hears }
 import ./safety { messages_have_grounds, node_has_grounds }
 
 // Names a message that has been sent, and the node that's to get it.
@@ -30,16 +30,35 @@ pub type Cluster {
     node.step.round <= @round_limit + 1
       and if node.decision is some(decision) { decision.round <= @round_limit }
   }
+  // A node has sent a message in each step that it reached before it crashed, and in no other.
+  claim every id, node in @nodes {
+    every step: Step {
+      (@sent.get(step, id) is none)
+        == (node.step.is_before(step) or is_down(@crashes, id, step.round))
+    }
+  }
+  // Its first message is its starting vote, and its latest is what it says now.
+  claim @votes.size == @nodes.size
+  claim every id, node in @nodes {
+    (is_down(@crashes, id, 1) or @sent.get(preferences(1), id) == @votes[id])
+      and (is_down(@crashes, id, node.step.round) or @sent.get(node.step, id) == node.value)
+  }
+  claim every method { @continues(old self) }
 
-// The later cluster has the same setup, and none of its nodes has taken back a decision.
+// The later cluster has the same setup, and no message or decision has been changed or taken back.
 pub spec fn Cluster.continues(self, earlier: Cluster) -> Bool {
   @membership == earlier.membership
     and @votes == earlier.votes
     and @round_limit == earlier.round_limit
     and identical(@crashes, earlier.crashes)
+    and earlier.sent.is_within(@sent)
     and every id, node in earlier.nodes {
       node.decision is none or @nodes[id].decision == node.decision
     }
+}
+
+pub spec fn Cluster.changes_only(self, changed: NodeId, earlier: Cluster) -> Bool {
+  every id, node in earlier.nodes { id == changed or identical(@nodes[id], node) }
 }
 
 pub fn Cluster.new(
@@ -55,6 +74,11 @@ pub fn Cluster.new(
   nodes = List.filled_by(votes.size, id => Node.new(id, membership, votes[id]))
   var sent = Mailbox.new(votes.size)
   for id, node in nodes {
+    invariant every step: Step, sender: NodeId {
+      has_sent = step == preferences(1) and sender < id and not is_down(crashes, sender, 1)
+      sent.get(step, sender) == if has_sent { votes[sender] } else { none }
+    }
+
     if not is_down(crashes, id, 1) { sent.add(node.message()) }
   }
 
@@ -62,6 +86,8 @@ pub fn Cluster.new(
 }
 
 pub fn is_down(crashes: Crashes, id: NodeId, round: Round) -> Bool {
+  claim result == (crashes.has(id) and round >= crashes[id])
+
   crashes.get(id) is some(first) and first <= round
 }
 
@@ -78,7 +104,15 @@ pub fn Cluster.can_advance(self, id: NodeId) -> Bool { @is_running(id) and @node
 
 // Returns false if the receiver ignored the message, as late or as a repeat.
 pub fn Cluster.deliver(edit self, delivery: Delivery) -> ignorable Bool {
-  claim @continues(old self)
+  // The receiver hears what the sender sent, and nothing else changes.
+  claim identical(@sent, old @sent) and identical(@tosses, old @tosses)
+  claim @changes_only(delivery.receiver, old self)
+  claim @sent.get(delivery.step, delivery.sender) is some(value)
+    and only_hears((old @nodes)[delivery.receiver], @nodes[delivery.receiver], Message {
+      sender: delivery.sender,
+      step: delivery.step,
+      value,
+    })
 
   Delivery { step, sender, receiver } = delivery
   value = @sent.get(step, sender) else panic("only a message that was sent can be delivered")
@@ -88,12 +122,13 @@ pub fn Cluster.deliver(edit self, delivery: Delivery) -> ignorable Bool {
 // Lets a node that has heard a quorum take its step, and sends its next message.
 pub fn Cluster.advance(edit self, id: NodeId, coin: Vote) {
   require @can_advance(id)
-  claim @continues(old self)
+  claim follows_rules((old @nodes)[id], @nodes[id], coin) and @changes_only(id, old self)
 
   step = @nodes[id].step
   if @nodes[id].advance(coin) { @tosses.add(Message { sender: id, step, value: coin }) }
   proof safety.advance_has_grounds((old @nodes)[id], @nodes[id], @sent, @votes, coin)
-  if not @has_crashed(id) { @sent.add(@nodes[id].message()) }
+  message = @nodes[id].message()
+  if not is_down(@crashes, id, message.step.round) { @sent.add(message) }
   proof safety.grounds_last(old @sent, @sent, @membership, @votes)
 }
 

@@ -33,6 +33,22 @@ test "a coin shows only once it's tossed" {
   expect cluster.tosses.get(proposals(1), 0) == :no and cluster.tosses.get(proposals(1), 1) is none
 }
 
+test "a crashed node sends nothing more, though its last message can still arrive" {
+  var cluster = Cluster.new(
+    Membership { size: 3, tolerated: 1 },
+    [:no, :no, :no],
+    no_limit,
+    Map.of_pairs([(0, 2)]),
+  )
+  cluster.serve(0, [0, 1], :yes)
+  cluster.serve(1, [0, 1], :yes)
+  cluster.serve(0, [0, 1], :yes)
+  expect cluster.has_crashed(0) and cluster.sent.get(preferences(2), 0) is none
+
+  cluster.serve(1, [0, 1], :yes)
+  expect cluster.nodes[1].decision == node.Decision { vote: :no, round: 1 }
+}
+
 // Delivers a random message from the steps around the receiver's own, so that it may be early, late
 // or a repeat. The receiver then may or may not get to act.
 fn Cluster.move_at_random(edit self, edit rng: random.Rng) {

@@ -54,6 +54,8 @@ pub fn Node.message(self) -> Message { Message { sender: @id, step: @step, value
 // Keeps a message for this step or a later one. Returns false, and changes nothing, if it's late or
 // a repeat.
 pub fn Node.receive(edit self, message: Message) -> ignorable Bool {
+  claim only_hears(old self, self, message)
+
   if message.step.is_before(@step) { return false }
   @inbox.add(message)
 }
@@ -93,6 +95,18 @@ pub fn Node.advance(edit self, coin: Vote) -> Bool {
   }
 
   conclusion is :toss
+}
+
+// The node keeps the message unless it's late or a repeat, and is otherwise as it was.
+pub spec fn only_hears(before: Node, after: Node, message: Message) -> Bool {
+  identical(after, Node { ..before, inbox: after.inbox }) and every step: Step, sender: NodeId {
+    had = before.inbox.get(step, sender)
+    is_kept = step == message.step
+      and sender == message.sender
+      and had is none
+      and not step.is_before(before.step)
+    after.inbox.get(step, sender) == if is_kept { message.value } else { had }
+  }
 }
 
 // One step of the protocol, as Ben-Or states it.
