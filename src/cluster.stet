@@ -3,8 +3,8 @@
 // The network keeps every message that has been sent. Whoever drives the cluster chooses which one
 // arrives next, so a message can be delayed for ever, reordered or repeated, but never forged.
 import ./messages { Mailbox, Message, NodeId, Round, Step, Vote, preferences }
-import ./node { Membership, Node, follows_rules, only_hears }
-import ./safety { messages_have_grounds, node_has_grounds }
+import ./node { Membership, Node, follows_rules, must_toss, only_hears }
+import ./safety { may_toss, messages_have_grounds, node_has_grounds }
 
 // Names a message that has been sent, and the node that's to get it.
 pub data Delivery { step: Step, sender: NodeId, receiver: NodeId }
@@ -43,6 +43,19 @@ pub type Cluster {
     (is_down(@crashes, id, 1) or @sent.get(preferences(1), id) == @votes[id])
       and (is_down(@crashes, id, node.step.round) or @sent.get(node.step, id) == node.value)
   }
+  // Each coin on show ended a round that its node has finished, in which a whole quorum had nothing
+  // to propose, and it became that node's next preference.
+  claim @tosses.node_count == @nodes.size
+  claim every id, node in @nodes {
+    every step: Step {
+      if @tosses.get(step, id) is some(coin) {
+        may_toss(@sent, @membership, step)
+          and step.round < node.step.round
+          and (is_down(@crashes, id, step.round + 1)
+            or @sent.get(preferences(step.round + 1), id) == coin)
+      }
+    }
+  }
   claim every method { @continues(old self) }
 
 // The later cluster has the same setup, and no message or decision has been changed or taken back.
@@ -70,6 +83,7 @@ pub fn Cluster.new(
   require votes.size == membership.size, crashes.size <= membership.tolerated
   claim result.membership == membership and result.votes == votes
   claim result.round_limit == round_limit and identical(result.crashes, crashes)
+  claim identical(result.tosses, Mailbox.new(votes.size))
 
   nodes = List.filled_by(votes.size, id => Node.new(id, membership, votes[id]))
   var sent = Mailbox.new(votes.size)
@@ -124,12 +138,32 @@ pub fn Cluster.advance(edit self, id: NodeId, coin: Vote) {
   require @can_advance(id)
   claim follows_rules((old @nodes)[id], @nodes[id], coin) and @changes_only(id, old self)
 
+  // The coin goes on show if the node tossed it, and only then.
+  claim every step: Step, tosser: NodeId {
+    is_tossed = tosser == id and step == (old @nodes)[id].step and must_toss((old @nodes)[id])
+    @tosses.get(step, tosser) == if is_tossed { coin } else { (old @tosses).get(step, tosser) }
+  }
+
   step = @nodes[id].step
   if @nodes[id].advance(coin) { @tosses.add(Message { sender: id, step, value: coin }) }
   proof safety.advance_has_grounds((old @nodes)[id], @nodes[id], @sent, @votes, coin)
   message = @nodes[id].message()
   if not is_down(@crashes, id, message.step.round) { @sent.add(message) }
   proof safety.grounds_last(old @sent, @sent, @membership, @votes)
+}
+
+fn advanced(cluster: Cluster, id: NodeId, coin: Vote) -> Cluster {
+  require cluster.can_advance(id)
+
+  var next = cluster
+  next.advance(id, coin)
+  next
+}
+
+// A coin that isn't tossed leaves no trace anywhere in the cluster, so the opponent can't see it.
+pub proof fn untossed_coin_is_hidden(cluster: Cluster, id: NodeId) {
+  require id < cluster.nodes.size, cluster.can_advance(id), not must_toss(cluster.nodes[id])
+  claim identical(advanced(cluster, id, :yes), advanced(cluster, id, :no))
 }
 
 // This holds for every Cluster, and so after any deliveries, crashes and coins.

@@ -69,8 +69,7 @@ pub fn Node.has_quorum(self) -> Bool { @heard().total() >= @membership.quorum() 
 pub fn Node.advance(edit self, coin: Vote) -> Bool {
   require @has_quorum()
   claim follows_rules(old self, self, coin)
-  claim result
-    == ((old @step).phase is :propose and (old self).heard().yes + (old self).heard().no == 0)
+  claim result == must_toss(old self)
 
   // A decision is never taken back.
   claim if old @decision is not none { @decision == old @decision }
@@ -107,6 +106,11 @@ pub spec fn only_hears(before: Node, after: Node, message: Message) -> Bool {
       and not step.is_before(before.step)
     after.inbox.get(step, sender) == if is_kept { message.value } else { had }
   }
+}
+
+// A node tosses when it ends a round without having heard a proposal.
+pub spec fn must_toss(node: Node) -> Bool {
+  node.step.phase is :propose and node.heard().yes + node.heard().no == 0
 }
 
 // One step of the protocol, as Ben-Or states it.

@@ -48,6 +48,11 @@ pub spec fn may_say(
     or proposing(sent, step.round - 1, :unsure) >= membership.size - membership.tolerated
 }
 
+// Whether a node could end this step having heard a whole quorum with nothing to propose.
+pub spec fn may_toss(sent: Mailbox, membership: Membership, step: Step) -> Bool {
+  step.phase is :propose and sent.tally(step).unsure >= membership.size - membership.tolerated
+}
+
 pub spec fn messages_have_grounds(sent: Mailbox, membership: Membership, votes: [Vote]) -> Bool {
   sent.node_count == membership.size and every step: Step, value: Value {
     if sent.tally(step).of(value) > 0 { may_say(sent, membership, votes, step, value) }
@@ -78,6 +83,12 @@ pub proof fn grounds_last(before: Mailbox, after: Mailbox, membership: Membershi
     }
   }
 
+  claim every step: Step {
+    if may_toss(before, membership, step) { may_toss(after, membership, step) }
+  } by {
+    messages.counts_no_more_than(before, after, step)
+  }
+
   claim every node: Node {
     if node_has_grounds(node, before) { node_has_grounds(node, after) }
   }
@@ -101,6 +112,7 @@ pub proof fn advance_has_grounds(
   require before.has_quorum(), node.follows_rules(before, after, coin)
   claim node_has_grounds(after, sent)
   claim may_say(sent, before.membership, votes, after.step, after.value)
+  claim if node.must_toss(before) { may_toss(sent, before.membership, before.step) }
 
   messages.counts_no_more_than(before.inbox, sent, before.step)
 }

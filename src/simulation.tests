@@ -80,6 +80,28 @@ test "an ambush slows private coins down, but can't stall them" {
   expect (mean_rounds(cluster_of("YYN"), :private, :ambush) - 15.0).abs() < 2.2
 }
 
+// Whether these coins show the same as each one that was tossed in the cluster.
+fn match_tosses(coins: Coins, cluster: Cluster) -> Bool {
+  every round in 1..=cluster.round_limit {
+    every id in 0..cluster.nodes.size {
+      tossed = cluster.tosses.get(proposals(round), id)
+      tossed is none or tossed == coins.toss(round, id)
+    }
+  }
+}
+
+test "a run is the same whatever its untossed coins would have shown" {
+  start = cluster_of("YYN", round_limit: 2)
+  strategy = each(Strategy.all)
+  played = run(start, Coins { kind: each(Kind.all), seed: each(0..8) }, strategy)
+  others = List
+    .filled_by(1000, index => Coins { kind: :private, seed: 100 + index })
+    .filter(coins => match_tosses(coins, played.cluster))
+
+  expect others.size >= 5
+  for coins in others.first_items(20) { expect run(start, coins, strategy) == played }
+}
+
 type Votes = List<Vote> where 1 <= it.size <= 9
 
 test "whoever crashes, the others play on until they agree or reach the limit" (
