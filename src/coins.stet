@@ -21,3 +21,9 @@ pub fn Coins.toss(self, round: Round, id: NodeId) -> Vote {
 
   if random.stream(round_seed, coin).below(2) == 0 { :no } else { :yes }
 }
+
+// A shared coin shows every node the same in a round.
+pub proof fn shared_coin_is_shared(coins: Coins, round: Round, a: NodeId, b: NodeId) {
+  require coins.kind is :shared
+  claim coins.toss(round, a) == coins.toss(round, b)
+}

@@ -1,7 +1,7 @@
 // Plays one run, in which the opponent delivers the messages and the coins settle the rest.
 import ./cluster { Cluster, nodes_agree, unanimity_wins_at_once }
 import ./coins { Coins }
-import ./messages { Vote }
+import ./messages { NodeId, Step, Vote }
 import ./node { Decision, Node }
 import ./opponent { Strategy }
 
@@ -21,6 +21,13 @@ pub fn run(start: Cluster, coins: Coins, strategy: Strategy = :lockstep) -> Run 
       result.outcome == :decided(Decision { vote, round: 1 })
     }
   }
+
+  // Each node is given its own coin, for the round that it's in.
+  claim before Cluster.advance(cluster, id, coin) {
+    coin == coins.toss(cluster.nodes[id].step.round, id)
+  }
+
+  claim if shows_only(start, coins) { shows_only(result.cluster, coins) }
 
   var cluster = start, delivered = 0, ignored = 0
   while not is_over(cluster) {
@@ -64,6 +71,13 @@ pub spec fn describes(outcome: Outcome, cluster: Cluster) -> Bool {
         and not has_crashed(node, cluster)
         and node.step.round == cluster.round_limit + 1
     }
+  }
+}
+
+// Each toss in the cluster is what these coins show for that node in that round.
+pub spec fn shows_only(cluster: Cluster, coins: Coins) -> Bool {
+  every step: Step, id: NodeId {
+    if cluster.tosses.get(step, id) is some(coin) { coin == coins.toss(step.round, id) }
   }
 }
 

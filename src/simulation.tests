@@ -116,6 +116,7 @@ test "whoever crashes, the others play on until they agree or reach the limit" (
   limit = rng.between(1, 12)
   start = Cluster.new(Membership { size: votes.size, tolerated }, votes, limit, crashes)
   Run { cluster, outcome, .. } = run(start, coins, strategy)
+  expect match_tosses(coins, cluster)
 
   for id, node in cluster.nodes {
     if crashes.get(id) is some(round) { expect cluster.sent.get(preferences(round), id) is none }
