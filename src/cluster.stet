@@ -21,7 +21,7 @@ pub type Cluster {
   pub readonly sent: Mailbox,
   pub readonly tosses: Mailbox,  // The coins tossed so far, each under the step that it ended.
 }
-  claim @nodes.size == @membership.size
+  claim @nodes.size == @membership.size and @crashes.size <= @membership.tolerated
   claim every id, node in @nodes { node.id == id and node.membership == @membership }
   claim messages_have_grounds(@sent, @membership, @votes)
   claim every node in @nodes { node_has_grounds(node, @sent) }
@@ -200,4 +200,35 @@ pub proof fn unanimity_wins_at_once(cluster: Cluster, vote: Vote) {
   } by {
     safety.follows_unanimity(cluster.sent, cluster.votes, vote, node)
   }
+}
+
+pub spec fn Cluster.survives(self, id: Int) -> Bool {
+  0 <= id < @nodes.size and not @crashes.has(id)
+}
+
+// The nodes that never crash are a quorum by themselves.
+pub proof fn quorum_survives(cluster: Cluster) {
+  claim range_list(0, cluster.nodes.size).count(id => cluster.survives(id))
+    >= cluster.membership.quorum()
+
+  doomed = range_list(0, cluster.nodes.size).filter(id => not cluster.survives(id))
+  pigeonhole(doomed, id => id, cluster.crashes.keys().map(id => Int(id)))
+}
+
+// Nobody waits for a crashed node. Once every running node has reached a step within the limit, a
+// quorum has sent its messages for that step.
+pub proof fn quorum_has_sent(cluster: Cluster, step: Step) {
+  require step.round <= cluster.round_limit
+  require every id, node in cluster.nodes {
+    not (cluster.is_running(id) and node.step.is_before(step))
+  }
+
+  claim cluster.sent.tally(step).total() >= cluster.membership.quorum()
+
+  quorum_survives(cluster)
+  prove every id in 0..cluster.nodes.size {
+    if cluster.survives(id) { cluster.sent.has(step, id) }
+  }
+
+  messages.counts_every_sender(cluster.sent, step)
 }

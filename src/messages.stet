@@ -15,6 +15,9 @@ pub fn opposite(vote: Vote) -> Vote {
 
 pub type Round = Int where it >= 1
 
+// This overflows after 2^63 rounds. It's a function so that claims can allow just that panic.
+pub fn next_round(round: Round) -> Round { round + 1 }
+
 // In each round the nodes exchange their preferences, and then their proposals.
 pub type Phase = prefer | propose
 pub data Step { round: Round, phase: Phase }
@@ -25,7 +28,7 @@ pub fn proposals(round: Round) -> Step { Step { round, phase: :propose } }
 pub fn Step.next(self) -> Step {
   match @phase {
     :prefer => proposals(@round)
-    :propose => preferences(@round + 1)
+    :propose => preferences(next_round(@round))
   }
 }
 
@@ -121,6 +124,37 @@ pub spec fn Mailbox.is_within(self, other: Mailbox) -> Bool {
 
 pub proof fn counts_each_node_once(mailbox: Mailbox, step: Step) {
   claim mailbox.tally(step).total() <= mailbox.node_count
+}
+
+pub spec fn Mailbox.has(self, step: Step, sender: Int) -> Bool {
+  0 <= sender < @node_count and @get(step, sender) is not none
+}
+
+pub proof fn counts_every_sender(mailbox: Mailbox, step: Step) {
+  claim mailbox.tally(step).total()
+    == range_list(0, mailbox.node_count).count(sender => mailbox.has(step, sender))
+
+  if mailbox.polls.get(step) is some(poll) {
+    prove every n in 0..=mailbox.node_count {
+      range_list(0, n).count(sender => mailbox.has(step, sender))
+        == poll.values[..n].count(value => value is not none)
+    }
+  }
+}
+
+pub proof fn counts_at_least(mailbox: Mailbox, step: Step, senders: [Int]) {
+  require senders.all_distinct(sender => sender)
+  require every sender in senders { mailbox.has(step, sender) }
+  claim mailbox.tally(step).total() >= senders.size
+
+  counts_every_sender(mailbox, step)
+  heard = range_list(0, mailbox.node_count).filter(sender => mailbox.has(step, sender))
+  prove every sender in senders {
+    mailbox.has(step, sender) and range_list(0, mailbox.node_count)[sender] == sender
+  }
+
+  prove every sender in senders { heard.has(sender) }
+  pigeonhole(senders, sender => sender, heard)
 }
 
 pub proof fn counts_no_more_than(inner: Mailbox, outer: Mailbox, step: Step) {

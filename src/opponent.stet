@@ -2,8 +2,10 @@
 //
 // All that it's given is the cluster, which holds the nodes, their messages and the coins that have
 // been tossed. It never has the seed.
-import ./cluster { Cluster, Delivery }
-import ./messages { NodeId, Round, Step, Tally, Vote, opposite, preferences, proposals }
+import ./cluster { Cluster, Delivery, quorum_has_sent }
+import ./messages {
+  Mailbox, NodeId, Round, Step, Tally, Vote, next_round, opposite, preferences, proposals,
+}
 
 // `lockstep` takes all the nodes through each step together. So a round's proposal is fixed before
 // its coins are tossed, and a shared coin matches it half of the time.
@@ -18,16 +20,66 @@ type Move { receiver: NodeId, wanted: Tally }
 
 // Returns the next messages to deliver, which give one running node a quorum.
 pub fn next_deliveries(cluster: Cluster, strategy: Strategy) -> List<Delivery> {
+  proved require has_running_node(cluster)
+  claim never panics except [next_round]
+  claim result.size > 0 and gives_quorum(result, result[0].receiver, cluster)
+
+  // Nothing is forged.
+  claim every delivery in result { cluster.sent.get(delivery.step, delivery.sender) is not none }
+
   Move { receiver, wanted } = next_move(cluster, strategy)
   step = cluster.nodes[receiver].step
-  with_repeats(step, choose_senders(cluster, step, wanted), receiver)
+  senders = choose_senders(cluster, step, wanted)
+  deliveries = with_repeats(step, senders, receiver)
+  prove deliveries.has(Delivery { step, sender: senders[0], receiver })
+  prove deliveries.size > 0 and deliveries[0].receiver == receiver
+  prove every inbox: Mailbox {
+    if has_heard(inbox, step, deliveries) { inbox.tally(step).total() >= senders.size }
+  } by {
+    messages.counts_at_least(inbox, step, senders)
+  }
+
+  deliveries
+}
+
+pub spec fn has_running_node(cluster: Cluster) -> Bool {
+  any id in 0..cluster.nodes.size { cluster.is_running(id) }
+}
+
+// The deliveries all go to one running node, and are enough for it to take its step.
+pub spec fn gives_quorum(deliveries: [Delivery], receiver: NodeId, cluster: Cluster) -> Bool {
+  if receiver >= cluster.nodes.size or not cluster.is_running(receiver) { return false }
+  step = cluster.nodes[receiver].step
+  (every delivery in deliveries { delivery.receiver == receiver }) and every inbox: Mailbox {
+    if has_heard(inbox, step, deliveries) {
+      inbox.tally(step).total() >= cluster.membership.quorum()
+    }
+  }
+}
+
+// The inbox holds each of these deliveries that's for this step.
+pub spec fn has_heard(inbox: Mailbox, step: Step, deliveries: [Delivery]) -> Bool {
+  every delivery in deliveries {
+    delivery.step != step or inbox.get(step, delivery.sender) is not none
+  }
+}
+
+// The node is running, and a quorum has sent what it's waiting for.
+spec fn can_serve(cluster: Cluster, id: NodeId) -> Bool {
+  id < cluster.nodes.size
+    and cluster.is_running(id)
+    and cluster.sent.tally(cluster.nodes[id].step).total() >= cluster.membership.quorum()
 }
 
 // Usually serves the node that's furthest behind, so all of a step's messages are there to choose
 // from.
 fn next_move(cluster: Cluster, strategy: Strategy) -> Move {
+  proved require has_running_node(cluster)
+  claim can_serve(cluster, result.receiver)
+
   receiver = furthest_behind(cluster)
   step = cluster.nodes[receiver].step
+  proof quorum_has_sent(cluster, step)
   if strategy is :ambush and draw_out_coin(cluster, step.next().round) is some(move) { return move }
   wanted = match step.phase {
     :prefer => preferences_to_show(cluster, step.round)
@@ -63,8 +115,22 @@ fn no_majority(cluster: Cluster) -> Tally {
 }
 
 fn furthest_behind(cluster: Cluster) -> NodeId {
+  proved require has_running_node(cluster)
+  claim never panics
+  claim result < cluster.nodes.size and cluster.is_running(result)
+  claim every id, node in cluster.nodes {
+    not (cluster.is_running(id) and node.step.is_before(cluster.nodes[result].step))
+  }
+
   var found: NodeId? = none
   for id, node in cluster.nodes {
+    invariant if found is some(last) { last < id and cluster.is_running(last) }
+    invariant every earlier in 0..id {
+      if cluster.is_running(earlier) {
+        found is some(last) and not cluster.nodes[earlier].step.is_before(cluster.nodes[last].step)
+      }
+    }
+
     if not cluster.is_running(id) { continue }
     if found is some(other) and not node.step.is_before(cluster.nodes[other].step) { continue }
     found = id
@@ -101,7 +167,7 @@ fn proposals_to_show(cluster: Cluster, round: Round, strategy: Strategy) -> Tall
 // The nodes toss until enough coins have gone against the proposal, and the rest adopt it.
 fn should_adopt(cluster: Cluster, round: Round, proposal: Vote, strategy: Strategy) -> Bool {
   // A node that was held back is steered away from the next round's coin.
-  if tossed(cluster, round + 1) is some(coin) { return coin != proposal }
+  if tossed(cluster, next_round(round)) is some(coin) { return coin != proposal }
 
   quorum = cluster.membership.quorum()
   dissenters_needed = match strategy {
@@ -111,7 +177,7 @@ fn should_adopt(cluster: Cluster, round: Round, proposal: Vote, strategy: Strate
     :ambush => quorum / 2
   }
 
-  cluster.sent.tally(preferences(round + 1)).of(opposite(proposal)) >= dissenters_needed
+  cluster.sent.tally(preferences(next_round(round))).of(opposite(proposal)) >= dissenters_needed
 }
 
 fn proposed(cluster: Cluster, round: Round) -> Vote? {
@@ -129,8 +195,24 @@ fn any_vote(tally: Tally) -> Vote? {
 // Returns a quorum of senders with up to the wanted number of each value. If those are too few, it
 // has to let others through, since no message between running nodes may be held back for ever.
 fn choose_senders(cluster: Cluster, step: Step, wanted: Tally) -> List<NodeId> {
+  proved require cluster.sent.tally(step).total() >= cluster.membership.quorum()
+  claim never panics
+  claim result.size == cluster.membership.quorum() and result.all_distinct(sender => sender)
+  claim every sender in result { cluster.sent.has(step, sender) }
+
+  proof messages.counts_every_sender(cluster.sent, step)
   var chosen = List<NodeId>(), others = List<NodeId>(), seen = Tally {}
   for sender in 0..cluster.nodes.size {
+    invariant chosen.size + others.size
+      == range_list(0, sender).count(id => cluster.sent.has(step, id))
+    invariant seen.total() <= sender
+    invariant every id in chosen { id < sender and cluster.sent.has(step, id) }
+    invariant every id in others {
+      id < sender and cluster.sent.has(step, id) and not chosen.has(id)
+    }
+
+    invariant chosen.all_distinct(id => id) and others.all_distinct(id => id)
+
     value = cluster.sent.get(step, sender) else continue
     if seen.of(value) < wanted.of(value) { chosen.push(sender) } else { others.push(sender) }
     seen.add(value)
@@ -145,6 +227,13 @@ fn choose_senders(cluster: Cluster, step: Step, wanted: Tally) -> List<NodeId> {
 // Replays each sender's message from the round before, and delivers its current one twice. That
 // would fool a node that counted messages and not senders, or that mixed up its rounds.
 fn with_repeats(step: Step, senders: [NodeId], receiver: NodeId) -> List<Delivery> {
+  claim every sender in senders { result.has(Delivery { step, sender, receiver }) }
+  claim every delivery in result {
+    delivery.receiver == receiver
+      and senders.has(delivery.sender)
+      and not step.is_before(delivery.step)
+  }
+
   var deliveries = List<Delivery>()
   for sender in senders {
     current = Delivery { step, sender, receiver }
