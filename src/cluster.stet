@@ -74,6 +74,17 @@ pub spec fn Cluster.changes_only(self, changed: NodeId, earlier: Cluster) -> Boo
   every id, node in earlier.nodes { id == changed or identical(@nodes[id], node) }
 }
 
+// How many more steps the nodes could take, in all, before the round limit stops them.
+pub spec fn Cluster.steps_left(self) -> Int {
+  claim result >= 0
+
+  @nodes.sum(node => steps_from(node.step, @round_limit))
+}
+
+spec fn steps_from(step: Step, round_limit: Round) -> Int {
+  max(2 * (round_limit - step.round) + if step.phase is :prefer { 2 } else { 1 }, 0)
+}
+
 pub fn Cluster.new(
   membership: Membership,
   votes: [Vote],
@@ -118,9 +129,13 @@ pub fn Cluster.can_advance(self, id: NodeId) -> Bool { @is_running(id) and @node
 
 // Returns false if the receiver ignored the message, as late or as a repeat.
 pub fn Cluster.deliver(edit self, delivery: Delivery) -> ignorable Bool {
+  proved require delivery.receiver < @nodes.size
+  proved require @sent.get(delivery.step, delivery.sender) is not none
+  claim never panics
+
   // The receiver hears what the sender sent, and nothing else changes.
   claim identical(@sent, old @sent) and identical(@tosses, old @tosses)
-  claim @changes_only(delivery.receiver, old self)
+  claim @changes_only(delivery.receiver, old self) and @steps_left() == (old self).steps_left()
   claim @sent.get(delivery.step, delivery.sender) is some(value)
     and only_hears((old @nodes)[delivery.receiver], @nodes[delivery.receiver], Message {
       sender: delivery.sender,
@@ -137,6 +152,7 @@ pub fn Cluster.deliver(edit self, delivery: Delivery) -> ignorable Bool {
 pub fn Cluster.advance(edit self, id: NodeId, coin: Vote) {
   require @can_advance(id)
   claim follows_rules((old @nodes)[id], @nodes[id], coin) and @changes_only(id, old self)
+  claim @steps_left() == (old self).steps_left() - 1
 
   // The coin goes on show if the node tossed it, and only then.
   claim every step: Step, tosser: NodeId {

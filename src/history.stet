@@ -61,5 +61,5 @@ fn verdict(run: Run) -> Text {
     :undecided => "Undecided at the limit of {run.cluster.round_limit.with_noun("round")}."
   }
 
-  "{outcome} Messages: {run.delivered.with_commas()} delivered, {run.ignored.with_commas()} of them repeated or late."
+  "{outcome} Messages: {run.traffic.delivered.with_commas()} delivered, {run.traffic.ignored.with_commas()} of them repeated or late."
 }

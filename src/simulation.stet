@@ -1,17 +1,28 @@
 // Plays one run, in which the opponent delivers the messages and the coins settle the rest.
-import ./cluster { Cluster, nodes_agree, unanimity_wins_at_once }
+import ./cluster { Cluster, Delivery, nodes_agree, quorum_survives, unanimity_wins_at_once }
 import ./coins { Coins }
-import ./messages { NodeId, Step, Vote }
+import ./messages { NodeId, Step, Vote, next_round }
 import ./node { Decision, Node }
-import ./opponent { Strategy }
+import ./opponent { Strategy, has_heard }
 
 // A run is decided once every node that hasn't crashed has decided. The round is that of the last
 // decision.
 pub type Outcome = decided(Decision) | undecided
 
-pub data Run { cluster: Cluster, outcome: Outcome, delivered: Int, ignored: Int }
+// How many messages were delivered, and how many of those were ignored as repeated or late.
+pub data Traffic { delivered: Int = 0, ignored: Int = 0 }
+
+fn Traffic.count(edit self, was_kept: Bool) {
+  @delivered += 1
+  if not was_kept { @ignored += 1 }
+}
+
+pub data Run { cluster: Cluster, outcome: Outcome, traffic: Traffic }
 
 pub fn run(start: Cluster, coins: Coins, strategy: Strategy = :lockstep) -> Run {
+  // Whoever crashes, the run ends, and could only panic by counting past 2^63.
+  claim terminates
+  claim never panics except [next_round, Traffic.count]
   claim result.cluster.continues(start)
   claim describes(result.outcome, result.cluster)
 
@@ -29,17 +40,12 @@ pub fn run(start: Cluster, coins: Coins, strategy: Strategy = :lockstep) -> Run 
 
   claim if shows_only(start, coins) { shows_only(result.cluster, coins) }
 
-  var cluster = start, delivered = 0, ignored = 0
+  var cluster = start, traffic = Traffic {}
   while not is_over(cluster) {
-    for delivery in opponent.next_deliveries(cluster, strategy) {
-      delivered += 1
-      if not cluster.deliver(delivery) { ignored += 1 }
+    decreases cluster.steps_left()
 
-      id = delivery.receiver
-      while cluster.can_advance(id) {
-        cluster.advance(id, coins.toss(cluster.nodes[id].step.round, id))
-      }
-    }
+    deliveries = opponent.next_deliveries(cluster, strategy)
+    serve(edit cluster, deliveries, coins, edit traffic)
   }
 
   outcome = outcome_of(cluster)
@@ -51,7 +57,53 @@ pub fn run(start: Cluster, coins: Coins, strategy: Strategy = :lockstep) -> Run 
     unanimity_wins_at_once(cluster, vote)
   }
 
-  Run { outcome, cluster, delivered, ignored }
+  Run { outcome, cluster, traffic }
+}
+
+// Makes the opponent's deliveries, and lets the receiver act as soon as it can.
+fn serve(edit cluster: Cluster, deliveries: [Delivery], coins: Coins, edit traffic: Traffic) {
+  proved require deliveries.size > 0
+    and opponent.gives_quorum(deliveries, deliveries[0].receiver, cluster)
+  proved require every delivery in deliveries {
+    cluster.sent.get(delivery.step, delivery.sender) is not none
+  }
+
+  claim never panics except [next_round, Traffic.count]
+  claim cluster.continues(old cluster) and cluster.steps_left() < (old cluster).steps_left()
+  claim if shows_only(old cluster, coins) { shows_only(cluster, coins) }
+
+  spec id = deliveries[0].receiver
+  spec step = cluster.nodes[id].step
+  for at, delivery in deliveries {
+    invariant cluster.continues(old cluster) and cluster.steps_left() <= (old cluster).steps_left()
+
+    // Until the receiver takes its step, it keeps all that it hears, and that's short of a quorum.
+    invariant if cluster.steps_left() == (old cluster).steps_left() {
+      cluster.nodes[id].step == step
+        and has_heard(cluster.nodes[id].inbox, step, deliveries[..at])
+        and (at == 0 or not cluster.nodes[id].has_quorum())
+    }
+
+    prove delivery.receiver == id and id < cluster.nodes.size
+    prove cluster.sent.get(delivery.step, delivery.sender) is not none
+    traffic.count(cluster.deliver(delivery))
+    catch_up(edit cluster, delivery.receiver, coins)
+  }
+}
+
+// Lets a node take every step for which it has heard a quorum.
+fn catch_up(edit cluster: Cluster, id: NodeId, coins: Coins) {
+  proved require id < cluster.nodes.size
+  claim never panics except [next_round]
+  claim cluster.continues(old cluster) and not cluster.can_advance(id)
+  claim identical(cluster, old cluster) or cluster.steps_left() < (old cluster).steps_left()
+  claim if shows_only(old cluster, coins) { shows_only(cluster, coins) }
+
+  while cluster.can_advance(id) {
+    decreases cluster.steps_left()
+
+    cluster.advance(id, coins.toss(cluster.nodes[id].step.round, id))
+  }
 }
 
 // What a reported outcome says about the nodes.
@@ -99,9 +151,11 @@ fn is_over(cluster: Cluster) -> Bool {
 
 fn outcome_of(cluster: Cluster) -> Outcome {
   proved require is_over(cluster)
+  claim never panics
   claim describes(result, cluster)
 
   proof nodes_agree(cluster)
+  proof quorum_survives(cluster)
   for id, node in cluster.nodes {
     if node.decision is none and not cluster.has_crashed(id) { return :undecided }
   }

@@ -58,7 +58,7 @@ test "the opponent holds out for as long as the theory says" {
 test "the opponent's repeats reach the nodes, and are ignored" {
   // Three nodes each take two steps, and hear two senders twice in each.
   finished = run(cluster_of("YYY"), Coins { kind: :shared, seed: 1 })
-  expect finished.delivered == 24 and finished.ignored == 12
+  expect finished.traffic.delivered == 24 and finished.traffic.ignored == 12
 }
 
 test "an ambush stalls a shared coin, unless its first toss matches the starting majority" {

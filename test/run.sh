@@ -13,9 +13,19 @@ expect_lines 100 '^Decided (yes|no) in round'
 "$PROGRAM" YYNNY 1..50 | cmp - out
 
 # A large cluster, played up to the default limit.
-"$PROGRAM" "$(printf 'YN%.0s' $(seq 50))Y" 1 > out
+votes="$(printf 'YN%.0s' $(seq 50))Y"
+"$PROGRAM" "$votes" 1 > out
 expect_lines 1 '^Undecided at the limit of 1,000 rounds'
 expect_lines 1 '^Decided'
+
+# The same cluster loses all 50 nodes that it can tolerate, over five rounds. The opponent then has no
+# choices left, so the shared coin settles it.
+crashes=$(for node in $(seq 50); do echo "--crash $node@$((node % 5 + 1))"; done)
+for opponent in lockstep ambush; do
+  "$PROGRAM" "$votes" 1..3 --rounds 7 --opponent $opponent $crashes > out
+  expect_lines 3 '^Undecided at the limit of 7 rounds'
+  expect_lines 1 '^shared coin +3 +[0-3] +[0-3] +0 '
+done
 
 code=0
 "$PROGRAM" maybe 1 2> out || code=$?
