@@ -41,7 +41,7 @@ In each round, a node in a cluster of n that tolerates f crashes:
 | `-s`, `--summary` | Leaves out the histories. |
 
 ## Three things to show a class
-**A shared coin is much faster.** The `lockstep` opponent takes all the nodes through each step together. It lets one node propose the majority's value, and the nodes toss until a coin goes against that. It loses only when every coin matches, so five private coins take 2^5 + 1 rounds on average, and a shared coin takes 3.
+**A shared coin is much faster.** The `lockstep` opponent takes all the nodes through each step together. It lets one node propose the majority's value, and the nodes toss until a coin goes against that. With the default `--tolerate`, it loses only when every coin matches, so five private coins take 2^5 + 1 rounds on average, and a shared coin takes 3.
 
     $ tmp/main YYNNY 1..1000 --summary
     5 nodes, of which 2 may crash. Each waits to hear from 3.
@@ -53,6 +53,8 @@ In each round, a node in a cluster of n that tolerates f crashes:
 
 Every run ends in yes because this opponent keeps the starting majority alive. The protocol doesn't promise that.
 
+A smaller `--tolerate` makes each node hear more of the others, so hiding the majority takes a minority of at least n - f - n/2 nodes, with n/2 rounded down. The opponent loses as soon as fewer votes or coins than that go against the majority. So `YYYYNNN 1..1000 -s -f 1` needs three, and its private coins take only 5.3 rounds.
+
 **Unless the opponent waits to see it.** The `ambush` opponent holds a few nodes back until another has tossed, and then uses them to build a majority against that coin. One toss gives a shared coin away, so if the first round doesn't settle it here, no round does. A figure with `>` is a lower bound, because some runs were undecided.
 
     $ tmp/main YYNNY 1..400 --summary --opponent ambush
@@ -62,6 +64,8 @@ Every run ends in yes because this opponent keeps the starting majority alive. T
                    runs  yes   no  undecided  fewest    mean   most
     private coins   400  222  178          0       2    45.5    228
     shared coin     400  208    0        192       2  >481.0  >1000
+
+An ambush needs a starting majority that it can hide, and enough nodes to hold back: f has to be at least 1 if n is odd, and at least 2 if it's even. After a tied start, a shared coin decides in round 2 against either opponent.
 
 **Nobody has to notice a crash.** Try `tmp/main YYNNY 2 --crash 1@2 --crash 5@3`. Once f nodes have crashed, every survivor has to hear all the others. The opponent then has no choices left, and only the coins matter.
 

@@ -4,10 +4,11 @@ import ./coins { Kind, Seed }
 import ./messages { Round, Vote, preferences, proposals }
 import ./node { Membership }
 
-// Reads votes such as "YYN", and tolerates as many crashes as their number allows.
-fn cluster_of(letters: Str, round_limit: Round = 1000) -> Cluster {
+// Reads votes such as "YYN", and by default tolerates as many crashes as their number allows.
+fn cluster_of(letters: Str, round_limit: Round = 1000, tolerated: Size? = none) -> Cluster {
   votes = letters.bytes.map(letter => if letter == 'Y' { Vote(:yes) } else { Vote(:no) })
-  Cluster.new(Membership { size: votes.size, tolerated: (votes.size - 1) / 2 }, votes, round_limit)
+  membership = Membership { size: votes.size, tolerated: tolerated else ((votes.size - 1) / 2) }
+  Cluster.new(membership, votes, round_limit)
 }
 
 fn mean_rounds(start: Cluster, kind: Kind, strategy: Strategy = :lockstep) -> F64 {
@@ -46,13 +47,63 @@ test "a decision in the last round counts, and one round fewer is undecided" (
   expect run(cluster_of("YYN", decision.round - 1), coins).outcome == :undecided
 }
 
-// The opponent loses only when every coin shows the proposed value, and the nodes then decide in
-// the next round. With n private coins that takes 2^n + 1 rounds on average, and with one, 3. The
-// margins are three standard errors.
+// With the most crashes tolerated, the opponent loses only when every coin shows the proposed
+// value, and the nodes then decide in the next round. With n private coins that takes 2^n + 1
+// rounds on average, and with one, 3. The margins are three standard errors.
 test "the opponent holds out for as long as the theory says" {
   expect (mean_rounds(cluster_of("YYN"), :private) - 9.0).abs() < 1.2
   expect (mean_rounds(cluster_of("YYNNY"), :private) - 33.0).abs() < 4.8
   expect (mean_rounds(cluster_of(each("YYN", "YYNNY", "NNNNNNNNY")), :shared) - 3.0).abs() < 0.22
+}
+
+// Seven nodes that tolerate one crash stay divided if three coins go against the proposal, which
+// fails 1 + 7 + 21 times in 128. If they tolerate two, it takes two coins, and fails 1 + 7 times.
+test "the opponent holds out for less long when fewer crashes are tolerated" {
+  (tolerated, failures, margin) = each((1, 29.0, 0.6), (2, 8.0, 2.4))
+  start = cluster_of("YYYYNNN", tolerated: tolerated)
+  expect (mean_rounds(start, :private) - (128.0 / failures + 1.0)).abs() < margin
+  expect (mean_rounds(start, :shared) - 3.0).abs() < 0.22
+}
+
+// Predicts a lockstep run with no crashes from its coins alone, without any nodes or messages.
+fn lockstep_model(
+  size: Size,
+  tolerated: Size,
+  yes_votes: Size,
+  limit: Round,
+  coins: Coins,
+) -> Outcome {
+  // With a smaller minority than this, every quorum holds a majority of the cluster.
+  needed = size - tolerated - size / 2
+  var yes: Int = yes_votes
+  for round in 1..=limit {
+    no = size - yes
+    if min(yes, no) < needed {
+      return :decided(Decision { vote: if yes > no { :yes } else { :no }, round })
+    }
+
+    yes_coins = List.filled_by(size, id => coins.toss(round, id)).count(coin => coin is :yes)
+    yes = if yes == no {
+      yes_coins
+    } else if yes < no {
+      min(yes_coins, needed)
+    } else {
+      max(yes_coins, size - needed)
+    }
+  }
+
+  :undecided
+}
+
+test "lockstep loses in just the round in which too few coins go against the majority" {
+  size = each(1..=9)
+  (tolerated, yes) = (each(0..=(size - 1) / 2), each(0..=size))
+  start = cluster_of("Y".repeat(yes) + "N".repeat(size - yes), 20, tolerated)
+  kind = each(Kind.all)
+  for index in 0..4 {
+    coins = Coins { kind, seed: 4 * yes + index }
+    expect run(start, coins).outcome == lockstep_model(size, tolerated, yes, 20, coins)
+  }
 }
 
 test "the opponent's repeats reach the nodes, and are ignored" {
@@ -62,7 +113,17 @@ test "the opponent's repeats reach the nodes, and are ignored" {
 }
 
 test "an ambush stalls a shared coin, unless its first toss matches the starting majority" {
-  start = cluster_of(each("YYN", "YYNNY", "YYYYNN", "NYYYYYY"), round_limit: 60)
+  (letters, tolerated) = each(
+    ("YYN", 1),
+    ("YYNNY", 1),
+    ("YYNNY", 2),
+    ("YYYYNN", 2),
+    ("YYYYNNN", 1),
+    ("NYYNYYY", 2),
+    ("NYYYYYY", 3),
+    ("YNYNYNYY", 2),
+  )
+  start = cluster_of(letters, 60, tolerated)
   coins = Coins { kind: :shared, seed: each(0..12) }
   expected: Outcome = if coins.toss(1, 0) == :yes {
     :decided(Decision { vote: :yes, round: 2 })
@@ -73,11 +134,32 @@ test "an ambush stalls a shared coin, unless its first toss matches the starting
   expect run(start, coins, :ambush).outcome == expected
 }
 
+// One node that's held back can build a majority for only one of the values.
+test "an ambush on a shared coin does no better than lockstep, with an even size and one crash" {
+  start = cluster_of(each("YYYN", "YYYYNN", "NYNYNYNN"), tolerated: 1)
+  coins = Coins { kind: :shared, seed: each(0..12) }
+  expect run(start, coins, :ambush).outcome == run(start, coins, :lockstep).outcome
+}
+
+test "a shared coin settles a tie in round 2, since nobody can propose against it" {
+  start = cluster_of("YNYNYN", tolerated: each(0..=2))
+  coins = Coins { kind: :shared, seed: each(0..6) }
+  expect run(start, coins, each(Strategy.all)).outcome
+    == :decided(Decision { vote: coins.toss(1, 0), round: 2 })
+}
+
 // With three nodes, a round that has a node held back leads to another such round 14 times in 16,
 // and to one with none held back once. From there it's 6 times in 8, and once. Starting with none
 // held back, that makes 14 divided rounds on average, and one more to decide.
 test "an ambush slows private coins down, but can't stall them" {
   expect (mean_rounds(cluster_of("YYN"), :private, :ambush) - 15.0).abs() < 2.2
+}
+
+// With five nodes that tolerate one crash, the same chances are 25 and 3 in 32, and 11 and 2 in 16.
+// That makes 464 / 65 divided rounds, where lockstep manages 32 / 6.
+test "an ambush slows private coins down when fewer crashes are tolerated" {
+  start = cluster_of("YYYNN", tolerated: 1)
+  expect (mean_rounds(start, :private, :ambush) - (464.0 / 65.0 + 1.0)).abs() < 1.1
 }
 
 // Whether these coins show the same as each one that was tossed in the cluster.
