@@ -1,48 +1,7 @@
-// These tests read a printed history back, and check it against the protocol as a student would.
-import random
-import ./cluster { Crashes }
-import ./messages { Vote }
+import ./cluster { Crashes, Delivery }
 import ./node { Membership }
 import ./opponent { Strategy }
-
-type Row { prefers: Text, proposes: Text, tosses: Text, decides: Text }
-
-fn read_rows(lines: [Str]) -> List<Row> {
-  var rows = List<Row>()
-  for index, line in lines {
-    [round, prefers, proposes, tosses, decides] = line.words().list() else panic("bad row")
-    expect round == "{index + 1}"
-    rows.push(Row { prefers, proposes, tosses, decides })
-  }
-
-  rows
-}
-
-fn check_round(row: Row, tolerated: Int) {
-  size = row.prefers.size
-  for letter in ["Y", "N"] {
-    if row.proposes.contains(letter) { expect 2 * row.prefers.count(letter) > size }
-    if row.decides.contains(letter) { expect row.proposes.count(letter) > tolerated }
-  }
-
-  if row.proposes.contains("?") {
-    expect row.prefers.contains("Y") and row.prefers.contains("N")
-  }
-
-  if row.tosses.contains("Y") or row.tosses.contains("N") {
-    expect row.proposes.count("?") >= size - tolerated
-  }
-}
-
-// Each preference comes from that node's coin, or else from a proposal.
-fn check_next_round(row: Row, next: Row) {
-  for id, letter in next.prefers.bytes {
-    if letter == 'x' { continue }
-    expect if row.tosses[id] == '.' { row.proposes.has(letter) } else { row.tosses[id] == letter }
-  }
-}
-
-type Votes = List<Vote> where 1 <= it.size <= 7
+import ./readback { Setup, Votes, check_history }
 
 test "a printed history follows the rules, and its verdict follows from its rows" (
   votes: Votes,
@@ -50,34 +9,46 @@ test "a printed history follows the rules, and its verdict follows from its rows
   strategy: Strategy,
   setup_seed: Int,
 ) {
-  var rng = random.new(setup_seed), crashes: Crashes = Map()
-  tolerated = (votes.size - 1) / 2
-  for _ in 0..rng.between(0, tolerated) { crashes[rng.below(votes.size)] = rng.between(1, 4) }
-  limit = rng.between(2, 9)
-  start = Cluster.new(Membership { size: votes.size, tolerated }, votes, limit, crashes)
-  text = of(simulation.run(start, coins, strategy), coins)
-  lines = text.lines()
-  rows = read_rows(lines[2..lines.size - 1])
+  setup = Setup.draw(votes, setup_seed)
+  membership = Membership { size: votes.size, tolerated: setup.tolerated }
+  start = Cluster.new(membership, votes, setup.limit, setup.crashes)
+  check_history(of(simulation.run(start, coins, strategy), coins), setup, coins)
+}
 
-  for index, row in rows {
-    check_round(row, tolerated)
-    if rows.get(index + 1) is some(next) { check_next_round(row, next) }
-    if coins.kind is :shared { expect not (row.tosses.has('Y') and row.tosses.has('N')) }
+// The opponents put off every decision, so this plays round 1 by hand. Only the first node decides
+// in it.
+fn after_an_early_decision(limit: Round, crashes: Crashes = Map()) -> Text {
+  setup = Setup { votes: [:yes, :yes, :no], tolerated: 1, limit, crashes }
+  var cluster = Cluster.new(Membership { size: 3, tolerated: 1 }, setup.votes, limit, crashes)
+  for (receiver, senders) in [
+    (0, [0, 1]),
+    (1, [0, 1]),
+    (2, [1, 2]),
+    (0, [0, 1]),
+    (1, [1, 2]),
+    (2, [1, 2]),
+  ] {
+    step = cluster.nodes[receiver].step
+    for sender in senders { cluster.deliver(Delivery { step, sender, receiver }) }
+    cluster.advance(receiver, :no)
   }
 
-  decisions = rows.map(row => row.decides).join("")
-  expect not (decisions.has('Y') and decisions.has('N'))
+  coins = Coins { kind: :private, seed: 1 }
+  text = of(simulation.run(cluster, coins), coins)
+  check_history(text, setup, coins)
+  expect text.contains("    1  YYN      YY?       ...     Y..\n")
+  text
+}
 
-  is_waiting = List.filled_by(votes.size, id => {
-    rows.all(row => row.decides[id] == '.') and not is_down(crashes, id, rows.size + 1)
-  })
+test "a run takes as many rounds as its slowest node" {
+  expect after_an_early_decision(5).contains("...     .YY\nDecided yes in round 2.")
+}
 
-  verdict_line = lines[lines.size - 1]
-  if is_waiting.has(true) {
-    expect rows.size == limit
-      and verdict_line.starts_with("Undecided at the limit of {limit} rounds.")
-  } else {
-    word = if decisions.has('Y') { "yes" } else { "no" }
-    expect verdict_line.starts_with("Decided {word} in round {rows.size}.")
-  }
+test "a run is undecided if only some nodes have decided at the limit" {
+  expect after_an_early_decision(1).contains("Y..\nUndecided at the limit of 1 round.")
+}
+
+test "a decision still shows after its node has crashed" {
+  expect after_an_early_decision(5, Map.of_pairs([(0, 2)]))
+    .contains("x..     xYY\nDecided yes in round 2.")
 }
