@@ -21,4 +21,4 @@
 - A crash falls between rounds. What the node sent before then can still be delivered, and a decision that it made still counts.
 - A toss depends only on the seed, the round and, for private coins, the node. The opponents use no randomness.
 - Votes may be in either case. A seed is any 64-bit integer, a range includes both of its ends, and a seed that's given twice is played twice.
-- The exit code is 0 even if runs are undecided, 2 for a wrong command line, and 101 if output was lost.
+- The exit code is 0 even if runs are undecided, 2 for a wrong command line, 101 if output was lost, and 141 if its reader closed the pipe.

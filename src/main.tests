@@ -1,5 +1,6 @@
 // These tests run the real main on a simulated machine.
 import server/scenarios { CommandResult, run_command }
+import ./readback { Setup, check_figures, check_history }
 
 fn with_tool(scene: fn()) { scenarios.run(main, autostart: false, scene) }
 
@@ -38,6 +39,50 @@ test "prints each coin's history, and how long it took" with scenarios {
 
     """
   with_tool(() => { expect output_of("YYN 1") == expected })
+}
+
+fn arguments_for(setup: Setup) -> Text {
+  var text = "{Votes { each: setup.votes }} -f {setup.tolerated} -r {setup.limit}"
+  for id, round in setup.crashes { text.add(" -c {id + 1}@{round}") }
+  text
+}
+
+test "the histories follow from the command line, and the comparison from the histories" (
+  votes: readback.Votes,
+  strategy: Strategy,
+  first_seed: i32,
+  other_seed: Int,
+  setup_seed: Int,
+) with scenarios {
+  setup = Setup.draw(votes, setup_seed)
+  seeds = List.filled_by(6, index => Int(first_seed) + index) + [other_seed]
+  command = "{arguments_for(setup)} -o {strategy.name} -- {seeds[0]}..{seeds[5]} {other_seed}"
+  with_tool(() => {
+    parts = output_of(command).split_text("\n\n").list()
+    expect parts.size == 2 * seeds.size + 2
+    expect parts[0].starts_with("{votes.size} node")
+      and parts[0].contains(
+        "of which {setup.tolerated} may crash. Each waits to hear from {votes.size - setup.tolerated}."
+      )
+
+    comparison = parts[parts.size - 1]
+    expect comparison.lines().size == 4 and output_of("-s {command}").ends_with("\n\n{comparison}")
+    for row, kind in [Kind.private, :shared] {
+      histories = List.filled_by(seeds.size, index => "{parts[1 + 2 * index + row]}")
+      for index, seed in seeds { check_history(histories[index], setup, Coins { kind, seed }) }
+      check_figures(comparison.lines()[2 + row], kind, histories, setup.limit)
+    }
+  })
+}
+
+test "the largest seeds and limit work, and a seed that's given twice is played twice"
+    with scenarios {
+  with_tool(() => {
+    (least, most) = (Int.min_value(), Int.max_value())
+    output = output_of("YYN {least} {most - 1}..{most} {most} -r {most} -c 1@{most}")
+    expect output.count("Seed {least},") == 2 and output.count("Seed {most},") == 4
+    expect output.count("\nDecided yes") == 8
+  })
 }
 
 test "a run that reaches the limit is reported as undecided" with scenarios {

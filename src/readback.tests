@@ -1,6 +1,6 @@
 // Reads a printed history back, and checks it against the protocol as a student would.
 import random
-import ./coins { Coins }
+import ./coins { Coins, Kind }
 import ./messages { NodeId, Round, Vote }
 
 pub type Votes = List<Vote> where 1 <= it.size <= 7
@@ -103,4 +103,31 @@ pub fn check_history(text: Str, setup: Setup, coins: Coins) {
     expect verdict.starts_with("Decided {word} in round {rows.size}.")
     expect rows[rows.size - 1].decides.contains(letter)
   }
+}
+
+// Checks one kind of coin's row in the comparison against the verdicts of its printed histories.
+pub fn check_figures(line: Str, kind: Kind, histories: [Text], limit: Round) {
+  figures = line.strip_prefix(kind.title) else panic("the row has the wrong title")
+  [runs, yes, no, undecided, fewest, mean, most] = figures.words().list() else panic("bad row")
+  rounds = histories.filter_map(history => round_decided(history))
+  unfinished = histories.count(history => history.contains("\nUndecided"))
+  expect runs.to_int() == histories.size and undecided.to_int() == unfinished
+  expect yes.to_int() == histories.count(history => history.contains("\nDecided yes"))
+  expect no.to_int() == histories.count(history => history.contains("\nDecided no"))
+  expect fewest == if rounds.min() is some(round) { "{round}" } else { ">{limit}" }
+
+  total = rounds.sum() + unfinished * limit
+  tenths = mean.trim_prefix(">").replace(".", "").to_int() else panic("bad mean")
+  if unfinished == 0 {
+    expect most.to_int() == rounds.max() and not mean.starts_with(">")
+    expect 2 * (tenths * histories.size - 10 * total).abs() <= histories.size
+  } else {
+    expect most == ">{limit}" and mean.starts_with(">")
+    expect tenths * histories.size <= 10 * total < (tenths + 1) * histories.size
+  }
+}
+
+fn round_decided(history: Str) -> Int? {
+  rest = try history.cut_text(" in round ").1
+  rest.cut('.').0.to_int()
 }

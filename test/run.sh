@@ -27,7 +27,16 @@ for opponent in lockstep ambush; do
   expect_lines 1 '^shared coin +3 +[0-3] +[0-3] +0 '
 done
 
-code=0
-"$PROGRAM" maybe 1 2> out || code=$?
-[ "$code" = 2 ]
-expect_lines 1 'VOTES must have a Y or an N'
+for wrong in maybe ''; do
+  code=0
+  "$PROGRAM" "$wrong" 1 2> out || code=$?
+  [ "$code" = 2 ]
+  expect_lines 1 'VOTES must have a Y or an N'
+done
+
+if [ -c /dev/full ]; then
+  code=0
+  "$PROGRAM" YYN 1 > /dev/full 2> out || code=$?
+  [ "$code" = 101 ]
+  expect_lines 1 'the output is incomplete'
+fi
