@@ -12,23 +12,55 @@ type Totals {
   rounds: Int = 0,
   fewest: Round? = none,
   most: Round? = none,
+  outcomes: ProofOnly<List<Outcome>> = proof_only([]),
+}
+  claim @yes == @outcomes.count(outcome => outcome is :decided(last) and last.vote is :yes)
+  claim @no == @outcomes.count(outcome => outcome is :decided(last) and last.vote is :no)
+  claim @undecided == @outcomes.count(outcome => outcome is :undecided)
+  claim @yes + @no + @undecided == @outcomes.size
+  claim @rounds == @outcomes.sum(outcome => rounds_taken(outcome) else 0)
+  claim every outcome in @outcomes {
+    if rounds_taken(outcome) is some(taken) {
+      @fewest is some(fewest) and @most is some(most) and fewest <= taken <= most
+    }
+  }
+  claim @fewest is none or any outcome in @outcomes { rounds_taken(outcome) == @fewest }
+  claim @most is none or any outcome in @outcomes { rounds_taken(outcome) == @most }
+
+spec fn rounds_taken(outcome: Outcome) -> Round? {
+  if outcome is :decided(last) { last.round } else { none }
+}
+
+fn Totals.add(edit self, outcome: Outcome) {
+  @outcomes = proof_only(@outcomes + [outcome])
+  match outcome {
+    :undecided => @undecided += 1
+    :decided(decision) => {
+      if decision.vote is :yes { @yes += 1 } else { @no += 1 }
+      @rounds += decision.round
+      @fewest = min(@fewest else decision.round, decision.round)
+      @most = max(@most else decision.round, decision.round)
+    }
+  }
 }
 
 pub type Comparison { round_limit: Round, by_kind: Map<Kind, Totals> = Map() }
 
 pub fn Comparison.new(round_limit: Round) -> Comparison { Comparison { round_limit } }
 
+// The outcomes that one kind of coin's totals stand for.
+pub spec fn Comparison.outcomes(self, kind: Kind) -> [Outcome] {
+  if @by_kind.get(kind) is some(totals) { totals.outcomes } else { [] }
+}
+
 pub fn Comparison.add(edit self, kind: Kind, outcome: Outcome) {
-  edit totals = @by_kind.get_or_insert(kind, Totals {})
-  match outcome {
-    :undecided => totals.undecided += 1
-    :decided(decision) => {
-      if decision.vote is :yes { totals.yes += 1 } else { totals.no += 1 }
-      totals.rounds += decision.round
-      totals.fewest = min(totals.fewest else decision.round, decision.round)
-      totals.most = max(totals.most else decision.round, decision.round)
-    }
+  // A run counts once, and only for its own kind of coin.
+  claim @outcomes(kind) == (old self).outcomes(kind) + [outcome]
+  claim every other: Kind {
+    other == kind or @outcomes(other) == (old self).outcomes(other)
   }
+
+  @by_kind.get_or_insert(kind, Totals {}).add(outcome)
 }
 
 pub fn Comparison.report(self) -> Text {

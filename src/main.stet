@@ -62,6 +62,18 @@ fn starting_cluster(options: Options) -> Cluster {
 fn invalid(message: LogLine) -> cli.Error { cli.invalid("coin-toss", message) }
 
 fn play(options: Options, start: Cluster, print: fn([u8]) fails io.Error) {
+  // Both kinds of coin face the same start and the same opponent.
+  claim before simulation.run(from, _, strategy) {
+    identical(from, start) and strategy == options.opponent
+  }
+
+  // An outcome is counted for the kind of coin that its run was played with.
+  claim before Comparison.add(_, kind, outcome) {
+    last simulation.run(_, played, _) returned run
+      and played.kind == kind
+      and run.outcome == outcome
+  }
+
   print(history.heading(start))
   if not options.summary { print(history.legend) }
   var comparison = Comparison.new(start.round_limit)
