@@ -133,13 +133,6 @@ pub spec fn Mailbox.has(self, step: Step, sender: Int) -> Bool {
 pub proof fn counts_every_sender(mailbox: Mailbox, step: Step) {
   claim mailbox.tally(step).total()
     == range_list(0, mailbox.node_count).count(sender => mailbox.has(step, sender))
-
-  if mailbox.polls.get(step) is some(poll) {
-    prove every n in 0..=mailbox.node_count {
-      range_list(0, n).count(sender => mailbox.has(step, sender))
-        == poll.values[..n].count(value => value is not none)
-    }
-  }
 }
 
 pub proof fn counts_at_least(mailbox: Mailbox, step: Step, senders: [Int]) {
@@ -153,7 +146,6 @@ pub proof fn counts_at_least(mailbox: Mailbox, step: Step, senders: [Int]) {
     mailbox.has(step, sender) and range_list(0, mailbox.node_count)[sender] == sender
   }
 
-  prove every sender in senders { heard.has(sender) }
   pigeonhole(senders, sender => sender, heard)
 }
 

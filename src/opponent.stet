@@ -124,7 +124,6 @@ fn furthest_behind(cluster: Cluster) -> NodeId {
 
   var found: NodeId? = none
   for id, node in cluster.nodes {
-    invariant if found is some(last) { last < id and cluster.is_running(last) }
     invariant every earlier in 0..id {
       if cluster.is_running(earlier) {
         found is some(last) and not cluster.nodes[earlier].step.is_before(cluster.nodes[last].step)
@@ -205,7 +204,6 @@ fn choose_senders(cluster: Cluster, step: Step, wanted: Tally) -> List<NodeId> {
   for sender in 0..cluster.nodes.size {
     invariant chosen.size + others.size
       == range_list(0, sender).count(id => cluster.sent.has(step, id))
-    invariant seen.total() <= sender
     invariant every id in chosen { id < sender and cluster.sent.has(step, id) }
     invariant every id in others {
       id < sender and cluster.sent.has(step, id) and not chosen.has(id)

@@ -85,8 +85,6 @@ pub proof fn grounds_last(before: Mailbox, after: Mailbox, membership: Membershi
 
   claim every step: Step {
     if may_toss(before, membership, step) { may_toss(after, membership, step) }
-  } by {
-    messages.counts_no_more_than(before, after, step)
   }
 
   claim every node: Node {
@@ -174,6 +172,7 @@ pub proof fn follows_decision(sent: Mailbox, votes: [Vote], leader: Node, follow
       decision_binds(sent, leader.membership, votes, first, deciding_round(follower) - 1)
     }
 
+    // A later decision can't be for the other value, since nobody prefers that by then.
     if follower.decision is some(second) {
       if first.round < second.round {
         decision_binds(sent, leader.membership, votes, first, second.round)

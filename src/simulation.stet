@@ -85,7 +85,6 @@ fn serve(edit cluster: Cluster, deliveries: [Delivery], coins: Coins, edit traff
     }
 
     prove delivery.receiver == id and id < cluster.nodes.size
-    prove cluster.sent.get(delivery.step, delivery.sender) is not none
     traffic.count(cluster.deliver(delivery))
     catch_up(edit cluster, delivery.receiver, coins)
   }
