@@ -12,6 +12,9 @@
 5. The opponent only delays and repeats. It can't forge a message, and it can't see a coin before a node has tossed it.
 6. Nobody waits for a crashed node: the others carry on, with no timeout.
 7. The same votes, options and seed always give the same history.
+8. A history shows under each node just what that node said and tossed. A crashed node sends nothing.
+9. Each node tosses its own coin for its own round, and both kinds of coin face the same start and the same opponent.
+10. The comparison counts every run once, for its own kind of coin.
 
 ## Other rules
 - A run takes as many rounds as its slowest node needed to decide.

@@ -70,15 +70,25 @@ An ambush needs a starting majority that it can hide, and enough nodes to hold b
 **Nobody has to notice a crash.** Try `tmp/main YYNNY 2 --crash 1@2 --crash 5@3`. Once f nodes have crashed, every survivor has to hear all the others. The opponent then has no choices left, and only the coins matter.
 
 ## What's proved, and what's tested
-These are proved for any number of nodes, any coins, any crashes, and any way of delaying, reordering or repeating messages. The rules are in src/node.stet, and the argument is in src/safety.stet.
+These are proved of the cluster, for any number of nodes, any coins, up to f crashes, and any way of delaying, reordering or repeating messages. The rules are in src/node.stet, the network is in src/cluster.stet, and the argument for agreement is in src/safety.stet.
 - No two nodes ever decide differently, and none takes back a decision.
 - Once one node decides, no other gets past the next round without deciding.
 - A node hears only messages that were sent, counts each sender once in a step, and acts on them by the three rules above.
-- A run with a unanimous start ends with that value decided in round 1.
-- If a run's outcome is decided, every node that hasn't crashed decided that value within the limit. If it's undecided, some node that hasn't crashed played up to the limit without deciding.
+- Under each node's name, the network holds just what that node said, starting with its vote, and never changes it. A crashed node sends nothing.
+- A coin is on show once its node has tossed it, and only then. A coin that isn't tossed leaves no trace in the cluster.
 
-The proofs are about runs that end. That they do end, even with crashes, is only tested. So are reading the command line, printing the histories and the comparison, the coins' fairness, that a seed repeats its run, and the opponents' strength, which is compared with the averages that theory gives.
+These are proved of every run, with either opponent, in src/simulation.stet.
+- It ends, so nobody waits for a crashed node. It can't panic, short of running out of memory or counting 2^63 rounds or messages.
+- Each node tosses its own coin for the round that it's in, and a shared coin shows every node the same.
+- A unanimous start ends with that value decided in round 1.
+- If its outcome is decided, every node that hasn't crashed decided that value within the limit. If it's undecided, some node that hasn't crashed played up to the limit without deciding.
 
-The opponent is never given the seed, and the build refuses any module but the simulation that tosses a coin. That it delivers only messages that were sent is checked on every delivery.
+Of the comparison, it's proved that both kinds of coin face the same start and the same opponent, and that an outcome is counted only for its own kind. The counts, and the fewest, most and total rounds, are proved to match the outcomes that were counted.
+
+These are only tested.
+- **What's read and printed.** That covers the command line, that each seed is played and counted, the mean, and all of the text. For drawn command lines of up to 7 nodes, the histories are read back and checked against the rules, and the comparison against the histories.
+- **That a whole run hides its untossed coins.** The proof stops at the cluster, which is all that the opponent is given besides its strategy. The build refuses any module but the simulation that tosses a coin, and a test checks that seeds which differ only in untossed coins give the same run.
+- **How soon a run decides.** The proofs allow any divided start to end undecided. With no crashes, `lockstep` is compared with an exact model, for every split and tolerance of up to 9 nodes. Both opponents are compared with what theory gives for a few clusters, at the default tolerance and below it.
+- **The coins' fairness,** and that a seed repeats its run.
 
 A run keeps its whole history, at a few hundred bytes a round for a small cluster. A round's time grows with the square of the nodes: 1,000 rounds take about a second with 101 nodes, and 25 seconds with 501.
