@@ -137,6 +137,14 @@ test "--opponent ambush turns the tables on the shared coin" with scenarios {
   })
 }
 
+// This seed's shared coin goes against the majority until round 7.
+test "an ambush that a crash has left short of nodes still keeps them divided" with scenarios {
+  with_tool(() => {
+    output = output_of("YYYYYN 4 --crash 1 --opponent ambush --summary")
+    expect output.ends_with("\nshared coin       1    1   0          0       8   8.0     8\n")
+  })
+}
+
 test "the others decide without a node that has crashed" with scenarios {
   with_tool(() => {
     expect output_of("NYY 1 --crash 1")
