@@ -141,6 +141,34 @@ test "an ambush on a shared coin does no better than lockstep, with an even size
   expect run(start, coins, :ambush).outcome == run(start, coins, :lockstep).outcome
 }
 
+// Draws the votes, which nodes crash, and in which of the first four rounds.
+fn drawn_cluster(membership: Membership, crash_count: Size, edit rng: random.Rng) -> Cluster {
+  votes = List.filled_by(membership.size, _ => if rng.chance(0.7) { Vote(:yes) } else { Vote(:no) })
+  var crashes: Crashes = Map()
+  while crashes.size < crash_count { crashes[rng.below(membership.size)] = rng.between(1, 4) }
+  Cluster.new(membership, votes, 8, crashes)
+}
+
+// How many rounds ended with the nodes still undecided.
+fn rounds_held(start: Cluster, coins: Coins, strategy: Strategy) -> Int {
+  match run(start, coins, strategy).outcome {
+    :decided(decision) => decision.round - 1
+    :undecided => start.round_limit
+  }
+}
+
+test "waiting to see a shared coin never makes the opponent lose sooner, whoever crashes" {
+  size = each(1..=9)
+  tolerated = each(0..=(size - 1) / 2)
+  crash_count = each(0..=tolerated)
+  var rng = random.new(size)
+  for seed in 0..40 {
+    start = drawn_cluster(Membership { size, tolerated }, crash_count, edit rng)
+    coins = Coins { kind: :shared, seed }
+    expect rounds_held(start, coins, :ambush) >= rounds_held(start, coins, :lockstep)
+  }
+}
+
 test "a shared coin settles a tie in round 2, since nobody can propose against it" {
   start = cluster_of("YNYNYN", tolerated: each(0..=2))
   coins = Coins { kind: :shared, seed: each(0..6) }
