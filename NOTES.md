@@ -15,6 +15,7 @@
 8. A history shows under each node just what that node said and tossed. A crashed node sends nothing.
 9. Each node tosses its own coin for its own round, and both kinds of coin face the same start and the same opponent.
 10. The comparison counts every run once, for its own kind of coin.
+11. With the same start and seed, `ambush` never loses to a shared coin sooner than `lockstep` does.
 
 ## Other rules
 - A run takes as many rounds as its slowest node needed to decide.

@@ -65,7 +65,7 @@ A smaller `--tolerate` makes each node hear more of the others, so hiding the ma
     private coins   400  222  178          0       2    45.5    228
     shared coin     400  208    0        192       2  >481.0  >1000
 
-An ambush needs a starting majority that it can hide, and enough nodes to hold back: f has to be at least 1 if n is odd, and at least 2 if it's even. After a tied start, a shared coin decides in round 2 against either opponent.
+An ambush needs a starting majority that it can hide, and enough nodes to hold back. It can hold back f nodes, less any that have crashed, and those plus half of the n - f, rounded down, must be a majority. With no crashes, that means an f of at least 1 if n is odd, and at least 2 if it's even. With too few, it plays like `lockstep`. After a tied start, a shared coin decides in round 2 against either opponent.
 
 **Nobody has to notice a crash.** Try `tmp/main YYNNY 2 --crash 1@2 --crash 5@3`. Once f nodes have crashed, every survivor has to hear all the others. The opponent then has no choices left, and only the coins matter.
 

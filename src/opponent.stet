@@ -2,7 +2,7 @@
 //
 // All that it's given is the cluster, which holds the nodes, their messages and the coins that have
 // been tossed. It never has the seed.
-import ./cluster { Cluster, Delivery, quorum_has_sent }
+import ./cluster { Cluster, Delivery, is_down, quorum_has_sent }
 import ./messages {
   Mailbox, NodeId, Round, Step, Tally, Vote, next_round, opposite, preferences, proposals,
 }
@@ -12,7 +12,8 @@ import ./messages {
 //
 // `ambush` holds a few nodes back in the round before, until the others have tossed. It then uses
 // those few to build a majority against the coin. Aguilera and Toueg describe this attack on a
-// shared coin in "The correctness proof of Ben-Or's randomized consensus algorithm" (2012).
+// shared coin in "The correctness proof of Ben-Or's randomized consensus algorithm" (2012). With
+// too few nodes to hold back, it plays `lockstep`.
 pub type Strategy = lockstep | ambush
 
 // A node to give a quorum to, and the most of each value that the opponent wants it to hear.
@@ -80,13 +81,24 @@ fn next_move(cluster: Cluster, strategy: Strategy) -> Move {
   receiver = furthest_behind(cluster)
   step = cluster.nodes[receiver].step
   proof quorum_has_sent(cluster, step)
-  if strategy is :ambush and draw_out_coin(cluster, step.next().round) is some(move) { return move }
+  round = step.next().round
+  played = if has_nodes_for_ambush(cluster, round) { strategy } else { :lockstep }
+  if played is :ambush and draw_out_coin(cluster, round) is some(move) { return move }
   wanted = match step.phase {
     :prefer => preferences_to_show(cluster, step.round)
-    :propose => proposals_to_show(cluster, step.round, strategy)
+    :propose => proposals_to_show(cluster, step.round, played)
   }
 
   Move { receiver, wanted }
+}
+
+// Whether the nodes that a quorum leaves over in this round can make a majority of either half of
+// it. If they can't, an even split may leave nobody able to propose, and a shared coin then unites
+// them.
+fn has_nodes_for_ambush(cluster: Cluster, round: Round) -> Bool {
+  quorum = cluster.membership.quorum()
+  held_back = cluster.nodes.count(node => not is_down(cluster.crashes, node.id, round)) - quorum
+  quorum / 2 + held_back >= cluster.membership.majority()
 }
 
 // As soon as a divided quorum has entered a round, hurries it on to its first toss.
