@@ -65,34 +65,37 @@ test "the opponent holds out for less long when fewer crashes are tolerated" {
   expect (mean_rounds(start, :shared) - 3.0).abs() < 0.22
 }
 
-// Predicts a lockstep run with no crashes from its coins alone, without any nodes or messages.
-fn lockstep_model(
-  size: Size,
-  tolerated: Size,
-  yes_votes: Size,
-  limit: Round,
-  coins: Coins,
-) -> Outcome {
+// Predicts a lockstep run from its coins alone, without any nodes or messages.
+fn lockstep_model(start: Cluster, coins: Coins) -> Outcome {
+  Membership { size, tolerated } = start.membership
+
   // With a smaller minority than this, every quorum holds a majority of the cluster.
   needed = size - tolerated - size / 2
-  var yes: Int = yes_votes
-  for round in 1..=limit {
-    no = size - yes
-    if min(yes, no) < needed {
-      return :decided(Decision { vote: if yes > no { :yes } else { :no }, round })
-    }
+  var yes: Int = alive_in(start, 1).count(id => start.votes[id] is :yes)
+  for round in 1..=start.round_limit {
+    alive = alive_in(start, round).size
+    no = alive - yes
+    leading: Vote = if yes > no { :yes } else { :no }
+    if min(yes, no) < needed { return :decided(Decision { vote: leading, round }) }
 
-    yes_coins = List.filled_by(size, id => coins.toss(round, id)).count(coin => coin is :yes)
-    yes = if yes == no {
+    survivors = alive_in(start, round + 1)
+    yes_coins = survivors.count(id => coins.toss(round, id) is :yes)
+    yes = if 2 * max(yes, no) <= size {
       yes_coins
-    } else if yes < no {
+    } else if leading is :no {
       min(yes_coins, needed)
     } else {
-      max(yes_coins, size - needed)
+      max(yes_coins, survivors.size - needed)
     }
   }
 
   :undecided
+}
+
+fn alive_in(start: Cluster, round: Round) -> List<Size> {
+  List
+    .filled_by(start.votes.size, id => Size(id))
+    .filter(id => not start.crashes.has(id) or round < start.crashes[id])
 }
 
 test "lockstep loses in just the round in which too few coins go against the majority" {
@@ -102,7 +105,19 @@ test "lockstep loses in just the round in which too few coins go against the maj
   kind = each(Kind.all)
   for index in 0..4 {
     coins = Coins { kind, seed: 4 * yes + index }
-    expect run(start, coins).outcome == lockstep_model(size, tolerated, yes, 20, coins)
+    expect run(start, coins).outcome == lockstep_model(start, coins)
+  }
+}
+
+test "lockstep holds out just as long as the survivors' coins allow, whoever crashes" {
+  size = each(3..=9)
+  tolerated = each(1..=(size - 1) / 2)
+  (crash_count, kind) = (each(1..=tolerated), each(Kind.all))
+  var rng = random.new(size)
+  for seed in 0..20 {
+    start = drawn_cluster(Membership { size, tolerated }, crash_count, edit rng)
+    coins = Coins { kind, seed }
+    expect run(start, coins).outcome == lockstep_model(start, coins)
   }
 }
 
@@ -132,6 +147,27 @@ test "an ambush stalls a shared coin, unless its first toss matches the starting
   }
 
   expect run(start, coins, :ambush).outcome == expected
+}
+
+// Each row has the most crashes that leave enough nodes to build a majority for either value.
+test "an ambush stalls a shared coin through crashes, until there's one too many" {
+  (letters, tolerated, most) = each(
+    ("YYYNN", 2, 0),
+    ("YYYYNN", 2, 0),
+    ("YYYYYNN", 3, 1),
+    ("YYYYYYNN", 3, 0),
+    ("YYYYYYYNN", 3, 1),
+    ("YYYYYYYYYNN", 5, 2),
+  )
+  (crash_count, round) = (each(most, most + 1), each(1..=3))
+  crashes: Crashes = Map.of_pairs(List.filled_by(crash_count, id => (Size(id), Round(round))))
+  intact = cluster_of(letters, tolerated: tolerated)
+  start = Cluster.new(intact.membership, intact.votes, 30, crashes)
+  for seed in 0..6 {
+    coins = Coins { kind: :shared, seed }
+    is_stalled = run(start, coins, :ambush).outcome is :undecided
+    expect is_stalled == (crash_count == most and coins.toss(1, 0) is :no)
+  }
 }
 
 // One node that's held back can build a majority for only one of the values.
