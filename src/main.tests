@@ -1,6 +1,6 @@
 // These tests run the real main on a simulated machine.
 import server/scenarios { CommandResult, run_command }
-import ./readback { Setup, check_figures, check_history }
+import ./readback { Setup, check_figures, check_history, check_traffic }
 
 fn with_tool(scene: fn()) { scenarios.run(main, autostart: false, scene) }
 
@@ -70,6 +70,7 @@ test "the histories follow from the command line, and the comparison from the hi
     for row, kind in [Kind.private, :shared] {
       histories = List.filled_by(seeds.size, index => "{parts[1 + 2 * index + row]}")
       for index, seed in seeds { check_history(histories[index], setup, Coins { kind, seed }) }
+      for history in histories { check_traffic(history, setup) }
       check_figures(comparison.lines()[2 + row], kind, histories, setup.limit)
     }
   })

@@ -105,6 +105,23 @@ pub fn check_history(text: Str, setup: Setup, coins: Coins) {
   }
 }
 
+// In each step a node keeps one message from each of a quorum. Each of those comes twice, and after
+// round 1 its sender's message from the round before comes too.
+pub fn check_traffic(text: Str, setup: Setup) {
+  lines = text.lines()
+  var kept = 0, ignored = 0
+  for index, row in read_rows(lines[2..lines.size - 1]) {
+    alive = row.prefers.size - row.prefers.count("x")
+    heard = 2 * alive * (setup.votes.size - setup.tolerated)
+    kept += heard
+    ignored += if index == 0 { heard } else { 2 * heard }
+  }
+
+  expect lines[lines.size - 1].ends_with(
+    " Messages: {(kept + ignored).with_commas()} delivered, {ignored.with_commas()} of them repeated or late."
+  )
+}
+
 // Checks one kind of coin's row in the comparison against the verdicts of its printed histories.
 pub fn check_figures(line: Str, kind: Kind, histories: [Text], limit: Round) {
   figures = line.strip_prefix(kind.title) else panic("the row has the wrong title")
