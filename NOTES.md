@@ -20,6 +20,7 @@
 ## Other rules
 - A run takes as many rounds as its slowest node needed to decide.
 - A run is undecided if any node that hasn't crashed is undecided at the limit, even if others have decided. Their decisions still show in the history.
+- A higher `--rounds` carries on the same history. Only an ambush's tosses in the old last round can change, since there was no next coin to wait for.
 - A node keeps taking part after it decides, since others may need it for a quorum.
 - A node's message to itself goes through the network, and the opponent may delay it like any other.
 - A crash falls between rounds. What the node sent before then can still be delivered, and a decision that it made still counts.

@@ -205,6 +205,34 @@ test "waiting to see a shared coin never makes the opponent lose sooner, whoever
   }
 }
 
+// An ambush steers a round's last tosses by the next round's coin, and the last round has none.
+test "a higher limit carries on the same run, apart from an ambush's last tosses" {
+  size = each(1..=7)
+  (strategy, kind) = (each(Strategy.all), each(Kind.all))
+  var rng = random.new(size)
+  for seed in 0..20 {
+    tolerated = rng.between(0, (size - 1) / 2)
+    crash_count = rng.between(0, tolerated)
+    start = drawn_cluster(Membership { size, tolerated }, crash_count, edit rng)
+    limit = rng.between(1, start.round_limit - 1)
+    coins = Coins { kind, seed }
+    long = run(start, coins, strategy)
+    short = run(Cluster.new(start.membership, start.votes, limit, start.crashes), coins, strategy)
+    is_in_time = long.outcome is :decided(last) and last.round <= limit
+    expect short.outcome == if is_in_time { long.outcome } else { :undecided }
+
+    for round in 1..=limit {
+      for id in 0..size {
+        for step in [preferences(round), proposals(round)] {
+          expect short.cluster.sent.get(step, id) == long.cluster.sent.get(step, id)
+          if strategy is :ambush and round == limit { continue }
+          expect short.cluster.tosses.get(step, id) == long.cluster.tosses.get(step, id)
+        }
+      }
+    }
+  }
+}
+
 test "a shared coin settles a tie in round 2, since nobody can propose against it" {
   start = cluster_of("YNYNYN", tolerated: each(0..=2))
   coins = Coins { kind: :shared, seed: each(0..6) }
