@@ -73,7 +73,7 @@ An ambush needs a starting majority that it can hide, and enough nodes to hold b
 These are proved of the cluster, for any number of nodes, any coins, up to f crashes, and any way of delaying, reordering or repeating messages. The rules are in src/node.stet, the network is in src/cluster.stet, and the argument for agreement is in src/safety.stet.
 - No two nodes ever decide differently, and none takes back a decision.
 - Once one node decides, no other gets past the next round without deciding.
-- A node hears only messages that were sent, counts each sender once in a step, and acts on them by the three rules above.
+- A node hears only messages that were sent, counts each sender once in a step, and acts on them by the three rules above. It keeps an early message until it has finished that message's step.
 - Under each node's name, the network holds just what that node said, starting with its vote, and never changes it. A crashed node sends nothing.
 - A coin is on show once its node has tossed it, and only then. A coin that isn't tossed leaves no trace in the cluster.
 

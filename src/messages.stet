@@ -111,6 +111,9 @@ pub fn Mailbox.add(edit self, message: Message) -> ignorable Bool {
 
 pub fn Mailbox.forget(edit self, step: Step) {
   claim @node_count == old @node_count and @is_within(old self)
+  claim every other: Step, sender: NodeId {
+    @get(other, sender) == if other == step { none } else { (old self).get(other, sender) }
+  }
 
   _ = @polls.swap_remove(step)
 }

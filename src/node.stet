@@ -74,6 +74,12 @@ pub fn Node.advance(edit self, coin: Vote) -> Bool {
   // A decision is never taken back.
   claim if old @decision is not none { @decision == old @decision }
 
+  // It drops the finished step's messages, and keeps any that came early for a later one.
+  claim every step: Step, sender: NodeId {
+    @inbox.get(step, sender)
+      == if step == old @step { none } else { (old @inbox).get(step, sender) }
+  }
+
   heard = @heard()
   finished = @step
   @inbox.forget(finished)
