@@ -88,7 +88,7 @@ Of the comparison, it's proved that both kinds of coin face the same start and t
 These are only tested.
 - **What's read and printed.** That covers the command line, that each seed is played and counted, the mean, and all of the text. For drawn command lines of up to 7 nodes, the histories are read back and checked against the rules, and the comparison against the histories.
 - **That a whole run hides its untossed coins.** The proof stops at the cluster, which is all that the opponent is given besides its strategy. The build refuses any module but the simulation that tosses a coin, and a test checks that seeds which differ only in untossed coins give the same run.
-- **How soon a run decides.** The proofs allow any divided start to end undecided. With no crashes, `lockstep` is compared with an exact model, for every split and tolerance of up to 9 nodes. Both opponents are compared with what theory gives for a few clusters, at the default tolerance and below it.
-- **The coins' fairness,** and that a seed repeats its run.
+- **How soon a run decides.** The proofs allow any divided start to end undecided. For up to 9 nodes and every tolerance, `lockstep` is compared with an exact model, for every split and for drawn crashes, and `ambush` has to hold off a shared coin at least as long. Both opponents are compared with what theory gives for a few clusters, at the default tolerance and below it.
+- **The coins' fairness,** that private coins are independent of each other, and that a seed repeats its run.
 
-A run keeps its whole history, at a few hundred bytes a round for a small cluster. A round's time grows with the square of the nodes: 1,000 rounds take about a second with 101 nodes, and 25 seconds with 501.
+A run keeps its whole history, even with `--summary`, at a few hundred bytes a round for a small cluster. So a stalled ambush with a huge `--rounds` goes on until memory runs out. A round's time grows with the square of the nodes: 1,000 rounds take about a second with 101 nodes, and 25 seconds with 501.
