@@ -3,6 +3,7 @@ import unicode
 import ./cluster { Cluster, is_down }
 import ./coins { Coins }
 import ./messages { NodeId, Round, Value, preferences, proposals }
+import ./moves { Move }
 import ./simulation { Run }
 
 pub const legend =
@@ -14,8 +15,12 @@ pub fn heading(start: Cluster) -> Text {
   "{nodes}, of which {membership.tolerated} may crash. Each waits to hear from {membership.quorum()}.\n"
 }
 
-pub fn of(run: Run, coins: Coins) -> Text {
-  "Seed {coins.seed}, {coins.kind.title}\n{rounds_table(run)}{verdict(run)}\n"
+// Prints a piece at a time, since a large cluster's moves can come to gigabytes of text.
+pub fn write<E>(run: Run, coins: Coins, print: fn(Str) fails E) {
+  print("Seed {coins.seed}, {coins.kind.title}\n")
+  print(rounds_table(run))
+  for move in run.moves { print(move_line(move)) }
+  print("{verdict(run)}\n")
 }
 
 fn rounds_table(run: Run) -> Text {
@@ -53,6 +58,17 @@ fn letters(cluster: Cluster, round: Round, value_of: fn(NodeId) -> Value?) -> Te
 fn decided_in(cluster: Cluster, round: Round, id: NodeId) -> Value? {
   decision = try cluster.nodes[id].decision
   if decision.round == round { decision.vote } else { none }
+}
+
+// All but the nodes is in a comment, so that the line can be pasted into a script.
+fn move_line(move: Move) -> Text {
+  var senders = "", heard = ""
+  for sender, value in move.heard {
+    if value is not none { senders.add(" {sender + 1}") }
+    heard.push_char(value?.letter else '.')
+  }
+
+  "{move.receiver + 1} hears{senders}  # {move.step.title()} {heard} -> {move.ending.name} {move.value.letter}\n"
 }
 
 fn verdict(run: Run) -> Text {

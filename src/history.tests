@@ -3,6 +3,12 @@ import ./node { Membership }
 import ./opponent { Strategy }
 import ./readback { Setup, Votes, check_history }
 
+fn text_of(run: Run, coins: Coins) -> Text {
+  var text = ""
+  write(run, coins, piece => text.add(piece))
+  text
+}
+
 test "a printed history follows the rules, and its verdict follows from its rows" (
   votes: Votes,
   coins: Coins,
@@ -12,7 +18,7 @@ test "a printed history follows the rules, and its verdict follows from its rows
   setup = Setup.draw(votes, setup_seed)
   membership = Membership { size: votes.size, tolerated: setup.tolerated }
   start = Cluster.new(membership, votes, setup.limit, setup.crashes)
-  check_history(of(simulation.run(start, coins, strategy), coins), setup, coins)
+  check_history(text_of(simulation.run(start, coins, strategy), coins), setup, coins)
 }
 
 // The opponents put off every decision, so this plays round 1 by hand. Only the first node decides
@@ -34,7 +40,7 @@ fn after_an_early_decision(limit: Round, crashes: Crashes = Map()) -> Text {
   }
 
   coins = Coins { kind: :private, seed: 1 }
-  text = of(simulation.run(cluster, coins), coins)
+  text = text_of(simulation.run(cluster, coins), coins)
   check_history(text, setup, coins)
   expect text.contains("    1  YYN      YY?       ...     Y..\n")
   text

@@ -23,6 +23,7 @@ data Options {
   tolerate: Size?,  // how many nodes may crash (default: the most that's under half)
   crashes: List<Crash>,  // silence a node from a round on, as in 2@5, or from the start, as in 2
   opponent: Strategy = :lockstep,  // ambush holds nodes back until it has seen a coin
+  moves: Bool,  // show who heard whom in each history
   summary: Bool,  // leave out the round histories
 }
 
@@ -33,6 +34,7 @@ Options is cli.Cli {
   tolerate as "-f --tolerate N",
   crashes as "-c --crash NODE@ROUND",
   opponent as "-o --opponent",
+  moves as "-m --moves",
   summary as "-s --summary"
 }
 
@@ -63,27 +65,30 @@ fn invalid(message: LogLine) -> cli.Error { cli.invalid("coin-toss", message) }
 
 fn play(options: Options, start: Cluster, print: fn([u8]) fails io.Error) {
   // Both kinds of coin face the same start and the same opponent.
-  claim before simulation.run(from, _, strategy) {
+  claim before simulation.run(from, _, strategy, _) {
     identical(from, start) and strategy == options.opponent
   }
 
   // An outcome is counted for the kind of coin that its run was played with.
   claim before Comparison.add(_, kind, outcome) {
-    last simulation.run(_, played, _) returned run
+    last simulation.run(_, played, _, _) returned run
       and played.kind == kind
       and run.outcome == outcome
   }
 
   print(history.heading(start))
   if not options.summary { print(history.legend) }
+  records_moves = options.moves and not options.summary
   var comparison = Comparison.new(start.round_limit)
   for seeds in options.seeds {
     for seed in seeds.first..=seeds.last {
       for kind in Kind.all {
         coins = Coins { kind, seed }
-        run = simulation.run(start, coins, options.opponent)
+        run = simulation.run(start, coins, options.opponent, records_moves)
         comparison.add(kind, run.outcome)
-        if not options.summary { print("\n{history.of(run, coins)}") }
+        if options.summary { continue }
+        print("\n")
+        history.write(run, coins, text => print(text))
       }
     }
   }

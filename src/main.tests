@@ -182,3 +182,59 @@ test "a wrong command line is refused" with scenarios {
     }
   })
 }
+
+test "--moves shows who heard whom, between each table and its verdict" with scenarios {
+  expected = """
+    3 nodes, of which 1 may crash. Each waits to hear from 2.
+    Each letter is one node: Y yes, N no, ? saw no majority, . nothing, x crashed.
+
+    Seed 1, private coins
+    round  prefers  proposes  tosses  decides
+        1  YYN      ??Y       YYY     ...
+        2  YYY      YYY       ...     YYY
+    1 hears 1 3  # round 1 preferences Y.N -> proposes ?
+    2 hears 1 3  # round 1 preferences Y.N -> proposes ?
+    1 hears 1 2  # round 1 proposals ??. -> tosses Y
+    3 hears 1 2  # round 1 preferences YY. -> proposes Y
+    2 hears 1 2  # round 1 proposals ??. -> tosses Y
+    3 hears 1 2  # round 1 proposals ??. -> tosses Y
+    1 hears 1 2  # round 2 preferences YY. -> proposes Y
+    2 hears 1 2  # round 2 preferences YY. -> proposes Y
+    3 hears 1 2  # round 2 preferences YY. -> proposes Y
+    1 hears 1 2  # round 2 proposals YY. -> decides Y
+    2 hears 1 2  # round 2 proposals YY. -> decides Y
+    3 hears 1 2  # round 2 proposals YY. -> decides Y
+    Decided yes in round 2. Messages: 60 delivered, 36 of them repeated or late.
+
+    Seed 1, shared coin
+    round  prefers  proposes  tosses  decides
+        1  YYN      ??Y       N.N     ...
+        2  NYN      ??N       Y..     ...
+    1 hears 1 3  # round 1 preferences Y.N -> proposes ?
+    2 hears 1 3  # round 1 preferences Y.N -> proposes ?
+    1 hears 1 2  # round 1 proposals ??. -> tosses N
+    3 hears 1 2  # round 1 preferences YY. -> proposes Y
+    2 hears 1 3  # round 1 proposals ?.Y -> adopts Y
+    1 hears 1 2  # round 2 preferences NY. -> proposes ?
+    2 hears 1 2  # round 2 preferences NY. -> proposes ?
+    1 hears 1 2  # round 2 proposals ??. -> tosses Y
+    3 hears 1 2  # round 1 proposals ??. -> tosses N
+    3 hears 1 3  # round 2 preferences N.N -> proposes N
+    2 hears 1 3  # round 2 proposals ?.N -> adopts N
+    3 hears 1 3  # round 2 proposals ?.N -> adopts N
+    Undecided at the limit of 2 rounds. Messages: 60 delivered, 36 of them repeated or late.
+
+    How the runs ended, and how many rounds they took
+                   runs  yes  no  undecided  fewest  mean  most
+    private coins     1    1   0          0       2   2.0     2
+    shared coin       1    0   0          1      >2  >2.0    >2
+
+    """
+  with_tool(() => { expect output_of("YYN 1 -o ambush -r 2 --moves") == expected })
+}
+
+test "--summary leaves out the moves too" with scenarios {
+  with_tool(() => {
+    expect output_of("YYN 1..3 -s -m") == output_of("YYN 1..3 -s")
+  })
+}

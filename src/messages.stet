@@ -32,6 +32,13 @@ pub fn Step.next(self) -> Step {
   }
 }
 
+pub fn Step.title(self) -> Text {
+  match @phase {
+    :prefer => "round {@round} preferences"
+    :propose => "round {@round} proposals"
+  }
+}
+
 pub fn Step.is_before(self, other: Step) -> Bool {
   @round < other.round or (@round == other.round and @phase is :prefer and other.phase is :propose)
 }

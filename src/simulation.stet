@@ -2,6 +2,7 @@
 import ./cluster { Cluster, Delivery, nodes_agree, quorum_survives, unanimity_wins_at_once }
 import ./coins { Coins }
 import ./messages { NodeId, Step, Vote, next_round }
+import ./moves { Move, MoveLog }
 import ./node { Decision, Node }
 import ./opponent { Strategy, has_heard }
 
@@ -17,9 +18,15 @@ fn Traffic.count(edit self, was_kept: Bool) {
   if not was_kept { @ignored += 1 }
 }
 
-pub data Run { cluster: Cluster, outcome: Outcome, traffic: Traffic }
+// `moves` is empty unless the run was asked to record them.
+pub data Run { cluster: Cluster, outcome: Outcome, traffic: Traffic, moves: List<Move> }
 
-pub fn run(start: Cluster, coins: Coins, strategy: Strategy = :lockstep) -> Run {
+pub fn run(
+  start: Cluster,
+  coins: Coins,
+  strategy: Strategy = :lockstep,
+  records_moves: Bool = false,
+) -> Run {
   // Whoever crashes, the run ends, and could only panic by counting past 2^63.
   claim terminates
   claim never panics except [next_round, Traffic.count]
@@ -40,12 +47,12 @@ pub fn run(start: Cluster, coins: Coins, strategy: Strategy = :lockstep) -> Run 
 
   claim if shows_only(start, coins) { shows_only(result.cluster, coins) }
 
-  var cluster = start, traffic = Traffic {}
+  var cluster = start, traffic = Traffic {}, log = MoveLog.new(records_moves)
   while not is_over(cluster) {
     decreases cluster.steps_left()
 
     deliveries = opponent.next_deliveries(cluster, strategy)
-    serve(edit cluster, deliveries, coins, edit traffic)
+    serve(edit cluster, deliveries, coins, edit traffic, edit log)
   }
 
   outcome = outcome_of(cluster)
@@ -57,11 +64,17 @@ pub fn run(start: Cluster, coins: Coins, strategy: Strategy = :lockstep) -> Run 
     unanimity_wins_at_once(cluster, vote)
   }
 
-  Run { outcome, cluster, traffic }
+  Run { outcome, cluster, traffic, moves: log.moves }
 }
 
 // Makes the opponent's deliveries, and lets the receiver act as soon as it can.
-fn serve(edit cluster: Cluster, deliveries: [Delivery], coins: Coins, edit traffic: Traffic) {
+fn serve(
+  edit cluster: Cluster,
+  deliveries: [Delivery],
+  coins: Coins,
+  edit traffic: Traffic,
+  edit log: MoveLog,
+) {
   proved require deliveries.size > 0
     and opponent.gives_quorum(deliveries, deliveries[0].receiver, cluster)
   proved require every delivery in deliveries {
@@ -86,12 +99,12 @@ fn serve(edit cluster: Cluster, deliveries: [Delivery], coins: Coins, edit traff
 
     prove delivery.receiver == id and id < cluster.nodes.size
     traffic.count(cluster.deliver(delivery))
-    catch_up(edit cluster, delivery.receiver, coins)
+    catch_up(edit cluster, delivery.receiver, coins, edit log)
   }
 }
 
 // Lets a node take every step for which it has heard a quorum.
-fn catch_up(edit cluster: Cluster, id: NodeId, coins: Coins) {
+fn catch_up(edit cluster: Cluster, id: NodeId, coins: Coins, edit log: MoveLog) {
   proved require id < cluster.nodes.size
   claim never panics except [next_round]
   claim cluster.continues(old cluster) and not cluster.can_advance(id)
@@ -101,7 +114,9 @@ fn catch_up(edit cluster: Cluster, id: NodeId, coins: Coins) {
   while cluster.can_advance(id) {
     decreases cluster.steps_left()
 
-    cluster.advance(id, coins.toss(cluster.nodes[id].step.round, id))
+    coin = coins.toss(cluster.nodes[id].step.round, id)
+    log.record(cluster.nodes[id], coin)
+    cluster.advance(id, coin)
   }
 }
 

@@ -267,16 +267,30 @@ fn match_tosses(coins: Coins, cluster: Cluster) -> Bool {
 test "a run is the same whatever its untossed coins would have shown" {
   start = cluster_of("YYN", round_limit: 2)
   strategy = each(Strategy.all)
-  played = run(start, Coins { kind: each(Kind.all), seed: each(0..8) }, strategy)
+  played =
+    run(start, Coins { kind: each(Kind.all), seed: each(0..8) }, strategy, records_moves: true)
   others = List
     .filled_by(1000, index => Coins { kind: :private, seed: 100 + index })
     .filter(coins => match_tosses(coins, played.cluster))
 
   expect others.size >= 5
-  for coins in others.first_items(20) { expect run(start, coins, strategy) == played }
+  for coins in others.first_items(20) {
+    expect run(start, coins, strategy, records_moves: true) == played
+  }
 }
 
 type Votes = List<Vote> where 1 <= it.size <= 9
+
+test "moves are kept only if they're asked for, and that changes nothing else" (
+  votes: Votes,
+  coins: Coins,
+  strategy: Strategy,
+) {
+  start = Cluster.new(Membership { size: votes.size, tolerated: (votes.size - 1) / 2 }, votes, 12)
+  recorded = run(start, coins, strategy, records_moves: true)
+  expect recorded.moves.size >= 2 * votes.size
+  expect run(start, coins, strategy) == Run { ..recorded, moves: [] }
+}
 
 test "whoever crashes, the others play on until they agree or reach the limit" (
   votes: Votes,
