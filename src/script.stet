@@ -1,0 +1,96 @@
+// Moves that the user has written, for a run to play before its opponent takes over.
+//
+// A node's step depends only on how many moves it has made. So a script is checked just once, and
+// without the votes, the coins or the round limit.
+import ./cluster { Crashes, is_down }
+import ./messages { NodeId, Step, preferences }
+import ./node { Membership }
+
+// The receiver is to hear these senders' messages for this step.
+pub data ScriptedMove { receiver: NodeId, step: Step, senders: List<NodeId> }
+
+// Why a line is refused.
+pub type Problem =
+  | malformed
+  | no_such_node(number: Text, size: Size)
+  | not_a_quorum(named: Size, quorum: Size)
+  | repeated_sender(NodeId)
+  | crashed_receiver(NodeId, Step)
+  | crashed_sender(NodeId, Step)
+  | sender_behind(NodeId, Step)
+
+pub Problem is Shown {
+  fn text(self) -> Text {
+    match self {
+      :malformed => "a move must be NODE hears SENDER..., as in 2 hears 1 3"
+      :no_such_node(number, size) => "there's no node {number} in a cluster of {size}"
+      :not_a_quorum(named, quorum) =>
+        "a move needs exactly {quorum.with_noun("sender")}, but this has {named}"
+      :repeated_sender(id) => "node {id + 1} is named twice as a sender"
+      :crashed_receiver(id, step) =>
+        "node {id + 1} can't move, since it crashed before round {step.round}"
+      :crashed_sender(id, step) =>
+        "node {id + 1} sends nothing for the {step.title()}, since it crashes first"
+      :sender_behind(id, step) =>
+        "node {id + 1} is behind, and hasn't yet sent its message for the {step.title()}"
+    }
+  }
+}
+
+pub type Script {
+  pub readonly membership: Membership,
+  pub readonly crashes: Crashes,
+  pub readonly moves: List<ScriptedMove> = [],
+  reached: List<Step>,  // Each node's step after all of the moves.
+}
+
+pub fn Script.new(membership: Membership, crashes: Crashes) -> Script {
+  Script { membership, crashes, reached: List.filled(membership.size, preferences(1)) }
+}
+
+const blanks = ascii_set(" \t")
+
+// Reads a line such as "2 hears 1 3  # why", which comes without its line ending.
+pub fn Script.add_line(edit self, line: [u8]) {
+  (content, _) = line.cut('#')
+  words = content.split_in(blanks).filter(word => not word.is_empty())
+  if words.is_empty() { return }
+  if words.size < 2 or words[1] != "hears" { fail Problem.malformed }
+
+  receiver = read_node(words[0], @membership.size)
+  senders = words[2..].map(word => read_node(word, @membership.size))
+  @add(receiver, senders)
+}
+
+fn read_node(word: [u8], size: Size) -> NodeId {
+  if not word.all(byte => byte.is_digit()) { fail Problem.malformed }
+  if word.parse_digits(10) is some(number) and 1 <= number <= size { return number - 1 }
+  fail Problem.no_such_node(word.utf8_lossy(), size)
+}
+
+// Adds a move in the step that the receiver has reached.
+fn Script.add(edit self, receiver: NodeId, take senders: List<NodeId>) {
+  quorum = @membership.quorum()
+  if senders.size != quorum { fail Problem.not_a_quorum(senders.size, quorum) }
+  if first_repeat(senders) is some(sender) { fail Problem.repeated_sender(sender) }
+
+  step = @reached[receiver]
+  if is_down(@crashes, receiver, step.round) { fail Problem.crashed_receiver(receiver, step) }
+  for sender in senders {
+    if is_down(@crashes, sender, step.round) { fail Problem.crashed_sender(sender, step) }
+    if @reached[sender].is_before(step) { fail Problem.sender_behind(sender, step) }
+  }
+
+  @reached[receiver] = step.next()
+  @moves.push(ScriptedMove { receiver, step, senders })
+}
+
+fn first_repeat(senders: [NodeId]) -> NodeId? {
+  var seen = Set<NodeId>()
+  for sender in senders {
+    if seen.has(sender) { return sender }
+    seen.add(sender)
+  }
+
+  none
+}
