@@ -18,20 +18,14 @@ pub fn heading(start: Cluster) -> Text {
 // Prints a piece at a time, since a large cluster's moves can come to gigabytes of text.
 pub fn write<E>(run: Run, coins: Coins, print: fn(Str) fails E) {
   print("Seed {coins.seed}, {coins.kind.title}\n")
-  print(rounds_table(run))
+  print(rounds_table(run.cluster))
   for move in run.moves { print(move_line(move)) }
   print("{verdict(run)}\n")
 }
 
-fn rounds_table(run: Run) -> Text {
-  cluster = run.cluster
-  last_round = match run.outcome {
-    :decided(decision) => decision.round
-    :undecided => cluster.round_limit
-  }
-
+fn rounds_table(cluster: Cluster) -> Text {
   var rows: List<List<Text>> = [["round", "prefers", "proposes", "tosses", "decides"]]
-  for round in 1..=last_round {
+  for round in 1..=last_round_moved(cluster) {
     rows.push([
       "{round}",
       letters(cluster, round, id => cluster.sent.get(preferences(round), id)),
@@ -42,6 +36,16 @@ fn rounds_table(run: Run) -> Text {
   }
 
   unicode.format_table(rows, [:right])
+}
+
+// A script can take some nodes past the round of the last decision.
+fn last_round_moved(cluster: Cluster) -> Int {
+  var last = 0
+  for node in cluster.nodes {
+    last = max(last, if node.step.phase is :prefer { node.step.round - 1 } else { node.step.round })
+  }
+
+  last
 }
 
 fn letters(cluster: Cluster, round: Round, value_of: fn(NodeId) -> Value?) -> Text {

@@ -3,6 +3,7 @@
 // Plays each seed with private coins and with a shared coin, and prints what happened.
 import cli
 import io
+import system
 import ./arguments { Crash, Seeds, Votes }
 import ./cluster { Cluster, Crashes }
 import ./coins { Coins, Kind }
@@ -11,6 +12,7 @@ import ./history
 import ./messages { Round }
 import ./node { Membership }
 import ./opponent { Strategy }
+import ./script { Problem, Script, ScriptedMove }
 import ./simulation
 
 type SeedList = List<Seeds> where it.size > 0
@@ -23,6 +25,7 @@ data Options {
   tolerate: Size?,  // how many nodes may crash (default: the most that's under half)
   crashes: List<Crash>,  // silence a node from a round on, as in 2@5, or from the start, as in 2
   opponent: Strategy = :lockstep,  // ambush holds nodes back until it has seen a coin
+  script: cli.File?,  // play this file's moves, such as 2 hears 1 3, before the opponent's
   moves: Bool,  // show who heard whom in each history
   summary: Bool,  // leave out the round histories
 }
@@ -34,6 +37,7 @@ Options is cli.Cli {
   tolerate as "-f --tolerate N",
   crashes as "-c --crash NODE@ROUND",
   opponent as "-o --opponent",
+  script as "--script FILE",
   moves as "-m --moves",
   summary as "-s --summary"
 }
@@ -63,15 +67,29 @@ fn starting_cluster(options: Options) -> Cluster {
 
 fn invalid(message: LogLine) -> cli.Error { cli.invalid("coin-toss", message) }
 
-fn play(options: Options, start: Cluster, print: fn([u8]) fails io.Error) {
-  // Both kinds of coin face the same start and the same opponent.
-  claim before simulation.run(from, _, strategy, _) {
-    identical(from, start) and strategy == options.opponent
+type BadLine { number: Int, problem: Problem }
+
+fn read_script(file: cli.File?, start: Cluster) -> Script {
+  var script = Script.new(start.membership, start.crashes), number = 0
+  if file is some(named) {
+    io.reader(named.path()).each_line(line => {
+      number += 1
+      script.add_line(line) catch problem { fail BadLine { number, problem } }
+    })
+  }
+
+  script
+}
+
+fn play(options: Options, start: Cluster, script: [ScriptedMove], print: fn([u8]) fails io.Error) {
+  // Both kinds of coin face the same start, the same script and the same opponent.
+  claim before simulation.run(from, _, strategy, moves, _) {
+    identical(from, start) and moves == script and strategy == options.opponent
   }
 
   // An outcome is counted for the kind of coin that its run was played with.
   claim before Comparison.add(_, kind, outcome) {
-    last simulation.run(_, played, _, _) returned run
+    last simulation.run(_, played, _, _, _) returned run
       and played.kind == kind
       and run.outcome == outcome
   }
@@ -84,7 +102,7 @@ fn play(options: Options, start: Cluster, print: fn([u8]) fails io.Error) {
     for seed in seeds.first..=seeds.last {
       for kind in Kind.all {
         coins = Coins { kind, seed }
-        run = simulation.run(start, coins, options.opponent, records_moves)
+        run = simulation.run(start, coins, options.opponent, script, records_moves)
         comparison.add(kind, run.outcome)
         if options.summary { continue }
         print("\n")
@@ -99,7 +117,14 @@ fn play(options: Options, start: Cluster, print: fn([u8]) fails io.Error) {
 fn main() -> u8 {
   options = cli.read<Options>("coin-toss") catch e { return cli.report(e) }
   start = starting_cluster(options) catch e { return cli.report(e) }
-  io.with_stdout(print => play(options, start, print)) catch e {
+  script = read_script(options.script, start) catch e {
+    return io.report(2, match e {
+      BadLine(bad) => "coin-toss: script line {bad.number}: {system.unquoted_line("{bad.problem}")}"
+      io.Error(reason) => "coin-toss: the script can't be read: {reason}"
+    })
+  }
+
+  io.with_stdout(print => play(options, start, script.moves, print)) catch e {
     return io.report(101, "coin-toss: the output is incomplete: {e}")
   }
 

@@ -1,5 +1,5 @@
 // These tests run the real main on a simulated machine.
-import server/scenarios { CommandResult, run_command }
+import server/scenarios { CommandResult, run_command, write_file }
 import ./readback { Setup, check_figures, check_history, check_traffic }
 
 fn with_tool(scene: fn()) { scenarios.run(main, autostart: false, scene) }
@@ -236,5 +236,175 @@ test "--moves shows who heard whom, between each table and its verdict" with sce
 test "--summary leaves out the moves too" with scenarios {
   with_tool(() => {
     expect output_of("YYN 1..3 -s -m") == output_of("YYN 1..3 -s")
+  })
+}
+
+fn run_script(command: Str, script: [u8]) -> CommandResult {
+  write_file("script.txt", script)
+  run_command("--script script.txt {command}")
+}
+
+// The result of playing seed 1 on three nodes, if it decides yes with no toss.
+fn untossed_result(history: Str, rounds: Round) -> CommandResult {
+  stdout = """
+    3 nodes, of which 1 may crash. Each waits to hear from 2.
+    Each letter is one node: Y yes, N no, ? saw no majority, . nothing, x crashed.
+
+    Seed 1, private coins
+    {history}
+
+    Seed 1, shared coin
+    {history}
+
+    How the runs ended, and how many rounds they took
+                   runs  yes  no  undecided  fewest  mean  most
+    private coins     1    1   0          0       {rounds}   {rounds}.0     {rounds}
+    shared coin       1    1   0          0       {rounds}   {rounds}.0     {rounds}
+
+    """
+  CommandResult { exit_code: 0, stdout }
+}
+
+test "a script can have one node decide early and then crash" with scenarios {
+  script = """
+    # Node 1 decides alone, and then crashes.
+    1 hears 1 2
+    2 hears 2 1
+    3 hears 3 1
+
+    1 hears 1 2  # two proposals
+    2 hears 2 3
+    3 hears 2 3
+
+    """
+  history = """
+    round  prefers  proposes  tosses  decides
+        1  YYN      YY?       ...     Y..
+        2  xYY      xYY       x..     xYY
+    1 hears 1 2  # round 1 preferences YY. -> proposes Y
+    2 hears 1 2  # round 1 preferences YY. -> proposes Y
+    3 hears 1 3  # round 1 preferences Y.N -> proposes ?
+    1 hears 1 2  # round 1 proposals YY. -> decides Y
+    2 hears 2 3  # round 1 proposals .Y? -> adopts Y
+    3 hears 2 3  # round 1 proposals .Y? -> adopts Y
+    2 hears 2 3  # round 2 preferences .YY -> proposes Y
+    3 hears 2 3  # round 2 preferences .YY -> proposes Y
+    2 hears 2 3  # round 2 proposals .YY -> decides Y
+    3 hears 2 3  # round 2 proposals .YY -> decides Y
+    Decided yes in round 2. Messages: 48 delivered, 28 of them repeated or late.
+    """
+  with_tool(() => {
+    expect run_script("YYN 1 -c 1@2 -m", script) == untossed_result(history, 2)
+  })
+}
+
+test "the table follows nodes that run ahead, and the verdict stops at the last decision"
+    with scenarios {
+  script = "1 hears 1 2\n2 hears 1 2\n".repeat(5)
+  history = """
+    round  prefers  proposes  tosses  decides
+        1  YYN      YY?       ...     YY.
+        2  YYY      YYY       ...     ..Y
+        3  YYY      YY.       ...     ...
+    1 hears 1 2  # round 1 preferences YY. -> proposes Y
+    2 hears 1 2  # round 1 preferences YY. -> proposes Y
+    1 hears 1 2  # round 1 proposals YY. -> decides Y
+    2 hears 1 2  # round 1 proposals YY. -> decides Y
+    1 hears 1 2  # round 2 preferences YY. -> proposes Y
+    2 hears 1 2  # round 2 preferences YY. -> proposes Y
+    1 hears 1 2  # round 2 proposals YY. -> keeps Y
+    2 hears 1 2  # round 2 proposals YY. -> keeps Y
+    1 hears 1 2  # round 3 preferences YY. -> proposes Y
+    2 hears 1 2  # round 3 preferences YY. -> proposes Y
+    3 hears 1 3  # round 1 preferences Y.N -> proposes ?
+    3 hears 1 3  # round 1 proposals Y.? -> adopts Y
+    3 hears 1 2  # round 2 preferences YY. -> proposes Y
+    3 hears 1 2  # round 2 proposals YY. -> decides Y
+    Decided yes in round 2. Messages: 72 delivered, 44 of them repeated or late.
+    """
+  with_tool(() => {
+    expect run_script("YYN 1 -m", script) == untossed_result(history, 2)
+  })
+}
+
+test "a move past the limit is skipped, and a crash just after the limit counts" with scenarios {
+  script = "1 hears 1 2\r\n2\thears 1 2\r\n1 hears 1 2\r\n2 hears 1 2\r\n1 hears 1 2 # round 2, past the limit\r\n3 hears 2 3\r\n3 hears 3 2"
+  history = """
+    round  prefers  proposes  tosses  decides
+        1  YYN      YY?       ...     YY.
+    1 hears 1 2  # round 1 preferences YY. -> proposes Y
+    2 hears 1 2  # round 1 preferences YY. -> proposes Y
+    1 hears 1 2  # round 1 proposals YY. -> decides Y
+    2 hears 1 2  # round 1 proposals YY. -> decides Y
+    3 hears 2 3  # round 1 preferences .YN -> proposes ?
+    3 hears 2 3  # round 1 proposals .Y? -> adopts Y
+    Decided yes in round 1. Messages: 24 delivered, 12 of them repeated or late.
+    """
+  with_tool(() => {
+    expect run_script("YYN 1 -r 1 -c 3@2 -m", script) == untossed_result(history, 1)
+  })
+}
+
+test "every seed plays the script, and tosses its own coins" with scenarios {
+  stdout = """
+    3 nodes, of which 1 may crash. Each waits to hear from 2.
+
+    How the runs ended, and how many rounds they took
+                   runs  yes  no  undecided  fewest  mean  most
+    private coins     6    3   3          0       2  11.7    36
+    shared coin       6    3   3          0       2   2.0     2
+
+    """
+  with_tool(() => {
+    expect run_script("YYN 1..6 -s -m", "1 hears 1 3\n2 hears 2 3\n3 hears 1 3\n")
+      == CommandResult { exit_code: 0, stdout }
+  })
+}
+
+test "moves that are left over are skipped, and a script with none changes nothing" with scenarios {
+  script =
+    each("", "\n# \n", "\u{feff}1 hears 1 2\n", "1 hears 1 2\n2 hears 1 2\n3 hears 1 2\n".repeat(6))
+  with_tool(() => {
+    expect run_script("YYY 1 -m", script).stdout == output_of("YYY 1 -m")
+  })
+}
+
+test "a comment needn't be UTF-8" with scenarios {
+  with_tool(() => {
+    expect run_script("YYY 1", concat(["1 hears 1 2 # caf", [0xe9]])).stdout == output_of("YYY 1")
+  })
+}
+
+fn bad_line(message: Str) -> CommandResult {
+  CommandResult { exit_code: 2, stderr: "coin-toss: script {message}\n" }
+}
+
+test "a script's first bad line is reported, even if its move would be skipped" with scenarios {
+  with_tool(() => {
+    expect run_script(
+      "YYN 1",
+      "# Node 2 hasn't proposed yet.\n1 hears 1 2\n\n1 hears 1 2\n9 hears 1 2\n",
+    )
+      == bad_line(
+        "line 4: node 2 is behind, and hasn't yet sent its message for the round 1 proposals"
+      )
+    expect run_script(
+      "YYY 1 -r 1 -c 3@2",
+      "1 hears 1 2\n2 hears 1 2\n3 hears 1 2\n".repeat(2) + "1 hears 1 3\n",
+    )
+      == bad_line(
+        "line 7: node 3 sends nothing for the round 2 preferences, since it crashes first"
+      )
+    expect run_script("YYN 1", "1 hears 1 2\n2 hears 2 2\n")
+      == bad_line("line 2: node 2 is named twice as a sender")
+  })
+}
+
+test "a script that can't be read is refused" with scenarios {
+  with_tool(() => {
+    expect run_command("YYN 1 --script missing.txt") == CommandResult {
+      exit_code: 2,
+      stderr: "coin-toss: the script can't be read: \"missing.txt\": no such file or folder\n",
+    }
   })
 }

@@ -236,7 +236,7 @@ fn choose_senders(cluster: Cluster, step: Step, wanted: Tally) -> List<NodeId> {
 
 // Replays each sender's message from the round before, and delivers its current one twice. That
 // would fool a node that counted messages and not senders, or that mixed up its rounds.
-fn with_repeats(step: Step, senders: [NodeId], receiver: NodeId) -> List<Delivery> {
+pub fn with_repeats(step: Step, senders: [NodeId], receiver: NodeId) -> List<Delivery> {
   claim every sender in senders { result.has(Delivery { step, sender, receiver }) }
   claim every delivery in result {
     delivery.receiver == receiver

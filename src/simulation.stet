@@ -1,10 +1,12 @@
-// Plays one run, in which the opponent delivers the messages and the coins settle the rest.
+// Plays one run, in which any script and then the opponent deliver the messages, and the coins
+// settle the rest.
 import ./cluster { Cluster, Delivery, nodes_agree, quorum_survives, unanimity_wins_at_once }
 import ./coins { Coins }
 import ./messages { NodeId, Step, Vote, next_round }
 import ./moves { Move, MoveLog }
 import ./node { Decision, Node }
 import ./opponent { Strategy, has_heard }
+import ./script { ScriptedMove }
 
 // A run is decided once every node that hasn't crashed has decided. The round is that of the last
 // decision.
@@ -25,6 +27,7 @@ pub fn run(
   start: Cluster,
   coins: Coins,
   strategy: Strategy = :lockstep,
+  script: [ScriptedMove] = [],
   records_moves: Bool = false,
 ) -> Run {
   // Whoever crashes, the run ends, and could only panic by counting past 2^63.
@@ -48,6 +51,7 @@ pub fn run(
   claim if shows_only(start, coins) { shows_only(result.cluster, coins) }
 
   var cluster = start, traffic = Traffic {}, log = MoveLog.new(records_moves)
+  play_script(edit cluster, script, coins, edit traffic, edit log)
   while not is_over(cluster) {
     decreases cluster.steps_left()
 
@@ -67,7 +71,23 @@ pub fn run(
   Run { outcome, cluster, traffic, moves: log.moves }
 }
 
-// Makes the opponent's deliveries, and lets the receiver act as soon as it can.
+// Skipping a move past the limit holds up no other, since a move only hears its own round.
+fn play_script(
+  edit cluster: Cluster,
+  script: [ScriptedMove],
+  coins: Coins,
+  edit traffic: Traffic,
+  edit log: MoveLog,
+) {
+  for move in script {
+    if is_over(cluster) { return }
+    if move.step.round > cluster.round_limit { continue }
+    deliveries = opponent.with_repeats(move.step, move.senders, move.receiver)
+    serve(edit cluster, deliveries, coins, edit traffic, edit log)
+  }
+}
+
+// Makes one move's deliveries, and lets the receiver act as soon as it can.
 fn serve(
   edit cluster: Cluster,
   deliveries: [Delivery],
