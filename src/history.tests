@@ -1,7 +1,12 @@
+import random
 import ./cluster { Crashes, Delivery }
+import ./coins { Kind }
+import ./messages { Vote }
+import ./model { check_moves, draw_script }
 import ./node { Membership }
 import ./opponent { Strategy }
 import ./readback { Setup, Votes, check_history }
+import ./script { Script }
 
 fn text_of(run: Run, coins: Coins) -> Text {
   var text = ""
@@ -57,4 +62,23 @@ test "a run is undecided if only some nodes have decided at the limit" {
 test "a decision still shows after its node has crashed" {
   expect after_an_early_decision(5, Map.of_pairs([(0, 2)]))
     .contains("x..     xYY\nDecided yes in round 2.")
+}
+
+// These need no simulated machine, so they can try many more scripts than src/main.tests does.
+test "drawn scripts give the model's history, at every size" {
+  (size, kind, strategy) = (each(1..=7), each(Kind.all), each(Strategy.all))
+  var rng = random.new(size)
+  for seed in 0..60 {
+    votes = List.filled_by(size, _ => if rng.chance(0.6) { Vote(:yes) } else { Vote(:no) })
+    setup = Setup.draw(votes, seed)
+    membership = Membership { size, tolerated: setup.tolerated }
+    lines = draw_script(setup, seed)
+    var script = Script.new(membership, setup.crashes)
+    for line in lines { script.add_line(line.text()) }
+
+    start = Cluster.new(membership, votes, setup.limit, setup.crashes)
+    coins = Coins { kind, seed }
+    run = simulation.run(start, coins, strategy, script.moves, records_moves: true)
+    check_moves(text_of(run, coins), setup, coins, lines)
+  }
 }

@@ -1,5 +1,6 @@
 // These tests run the real main on a simulated machine.
 import server/scenarios { CommandResult, run_command, write_file }
+import ./model { check_moves, draw_script }
 import ./readback { Setup, check_figures, check_history, check_traffic }
 
 fn with_tool(scene: fn()) { scenarios.run(main, autostart: false, scene) }
@@ -405,6 +406,43 @@ test "a script that can't be read is refused" with scenarios {
     expect run_command("YYN 1 --script missing.txt") == CommandResult {
       exit_code: 2,
       stderr: "coin-toss: the script can't be read: \"missing.txt\": no such file or folder\n",
+    }
+  })
+}
+
+fn without_moves(output: Str) -> Text {
+  output.split('\n').filter(line => not line.contains(" hears ")).join("\n")
+}
+
+test "any run matches a plain model, and its printed moves repeat it against either opponent" (
+  votes: readback.Votes,
+  strategy: Strategy,
+  seed: Int,
+  setup_seed: Int,
+  script_seed: Int,
+) with scenarios {
+  setup = Setup.draw(votes, setup_seed)
+  command = "{arguments_for(setup)} -- {seed}"
+  with_tool(() => {
+    for script in [List<model.Line>(), draw_script(setup, script_seed)] {
+      write_file("drawn.txt", script.map(line => line.text()).join("\n"))
+      options = "-o {strategy.name}{if script.is_empty() { "" } else { " --script drawn.txt" }}"
+      output = output_of("-m {options} {command}")
+      expect without_moves(output) == output_of("{options} {command}")
+
+      parts = output.split_text("\n\n").list()
+      for row, kind in [Kind.private, :shared] {
+        history = parts[1 + row]
+        check_moves(history, setup, Coins { kind, seed }, script)
+        check_figures(parts[3].lines()[2 + row], kind, ["{history}"], setup.limit)
+
+        moves = history.lines().filter(line => line.contains(" hears ")).join("\n")
+        for other in Strategy.all {
+          replayed = run_script("-m -o {other.name} {command}", moves)
+          expect replayed.exit_code == 0
+          expect replayed.stdout.split_text("\n\n").get(1 + row) == history
+        }
+      }
     }
   })
 }

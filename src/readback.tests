@@ -15,7 +15,7 @@ pub fn Setup.draw(votes: Votes, seed: Int) -> Setup {
   Setup { votes, tolerated, limit: rng.between(1, 9), crashes }
 }
 
-fn Setup.is_silent(self, id: NodeId, round: Round) -> Bool {
+pub fn Setup.is_silent(self, id: NodeId, round: Round) -> Bool {
   @crashes.has(id) and round >= @crashes[id]
 }
 
