@@ -27,6 +27,22 @@ for opponent in lockstep ambush; do
   expect_lines 1 '^shared coin +3 +[0-3] +[0-3] +0 '
 done
 
+# That cluster's moves under ambush repeat its history against lockstep, from a file or a pipe.
+shared_history() { sed -n '/^Seed 1, shared/,/ Messages: /p'; }
+"$PROGRAM" "$votes" 1 --rounds 100 --opponent ambush --moves | shared_history > out
+expect_lines 20200 ' hears '
+grep ' hears ' out > moves
+"$PROGRAM" "$votes" 1 --rounds 100 --moves --script moves | shared_history | cmp - out
+cat moves | "$PROGRAM" "$votes" 1 --rounds 100 --moves --script /dev/stdin | shared_history | cmp - out
+
+for unreadable in missing .; do
+  code=0
+  "$PROGRAM" YYN 1 --script $unreadable > out 2>&1 || code=$?
+  [ "$code" = 2 ]
+  expect_lines 1 "the script can't be read"
+  expect_lines 1 ''
+done
+
 for wrong in maybe ''; do
   code=0
   "$PROGRAM" "$wrong" 1 2> out || code=$?
