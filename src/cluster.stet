@@ -95,6 +95,7 @@ pub fn Cluster.new(
   claim result.membership == membership and result.votes == votes
   claim result.round_limit == round_limit and identical(result.crashes, crashes)
   claim identical(result.tosses, Mailbox.new(votes.size))
+  claim every node in result.nodes { node.step == preferences(1) and node.inbox.is_empty() }
 
   nodes = List.filled_by(votes.size, id => Node.new(id, membership, votes[id]))
   var sent = Mailbox.new(votes.size)
@@ -153,6 +154,7 @@ pub fn Cluster.advance(edit self, id: NodeId, coin: Vote) {
   require @can_advance(id)
   claim follows_rules((old @nodes)[id], @nodes[id], coin) and @changes_only(id, old self)
   claim @steps_left() == (old self).steps_left() - 1
+  claim if (old @nodes)[id].inbox.holds_only((old @nodes)[id].step) { @nodes[id].inbox.is_empty() }
 
   // The coin goes on show if the node tossed it, and only then.
   claim every step: Step, tosser: NodeId {

@@ -43,6 +43,8 @@ Options is cli.Cli {
 }
 
 fn starting_cluster(options: Options) -> Cluster {
+  claim if succeeds { simulation.has_played([], result) }
+
   votes = options.votes.each
   most_tolerated = (votes.size - 1) / 2
   tolerated = options.tolerate else most_tolerated
@@ -70,6 +72,10 @@ fn invalid(message: LogLine) -> cli.Error { cli.invalid("coin-toss", message) }
 type BadLine { number: Int, problem: Problem }
 
 fn read_script(file: cli.File?, start: Cluster) -> Script {
+  claim if succeeds {
+    result.membership == start.membership and identical(result.crashes, start.crashes)
+  }
+
   var script = Script.new(start.membership, start.crashes), number = 0
   if file is some(named) {
     io.reader(named.path()).each_line(line => {
@@ -82,6 +88,8 @@ fn read_script(file: cli.File?, start: Cluster) -> Script {
 }
 
 fn play(options: Options, start: Cluster, script: [ScriptedMove], print: fn([u8]) fails io.Error) {
+  proved require simulation.can_play(script, start)
+
   // Both kinds of coin face the same start, the same script and the same opponent.
   claim before simulation.run(from, _, strategy, moves, _) {
     identical(from, start) and moves == script and strategy == options.opponent

@@ -43,6 +43,11 @@ pub fn Step.is_before(self, other: Step) -> Bool {
   @round < other.round or (@round == other.round and @phase is :prefer and other.phase is :propose)
 }
 
+// How many steps come before this one.
+pub spec fn Step.number(self) -> Int {
+  2 * (@round - 1) + if @phase is :prefer { 0 } else { 1 }
+}
+
 // A node's id is its position in the cluster, from 0.
 pub type NodeId = Size
 pub data Message { sender: NodeId, step: Step, value: Value }
@@ -143,6 +148,20 @@ pub spec fn Mailbox.has(self, step: Step, sender: Int) -> Bool {
 pub proof fn counts_every_sender(mailbox: Mailbox, step: Step) {
   claim mailbox.tally(step).total()
     == range_list(0, mailbox.node_count).count(sender => mailbox.has(step, sender))
+}
+
+pub spec fn Mailbox.is_empty(self) -> Bool {
+  every step: Step, sender: NodeId { @get(step, sender) is none }
+}
+
+pub spec fn Mailbox.holds_only(self, only: Step) -> Bool {
+  every step: Step, sender: NodeId { step == only or @get(step, sender) is none }
+}
+
+pub proof fn counts_nobody(mailbox: Mailbox, step: Step) {
+  claim if mailbox.is_empty() { mailbox.tally(step).total() == 0 }
+
+  counts_every_sender(mailbox, step)
 }
 
 pub proof fn counts_at_least(mailbox: Mailbox, step: Step, senders: [Int]) {

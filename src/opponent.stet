@@ -29,8 +29,26 @@ pub fn next_deliveries(cluster: Cluster, strategy: Strategy) -> List<Delivery> {
   claim every delivery in result { cluster.sent.get(delivery.step, delivery.sender) is not none }
 
   Move { receiver, wanted } = next_move(cluster, strategy)
+  deliveries_for(cluster, receiver, choose_senders(cluster, cluster.nodes[receiver].step, wanted))
+}
+
+// Returns the deliveries by which a node hears these senders, whoever chose them.
+pub fn deliveries_for(cluster: Cluster, receiver: NodeId, senders: [NodeId]) -> List<Delivery> {
+  proved require receiver < cluster.nodes.size and cluster.is_running(receiver)
+  proved require senders.size == cluster.membership.quorum() and senders.all_distinct(id => id)
+  proved require every sender in senders { cluster.sent.has(cluster.nodes[receiver].step, sender) }
+  claim never panics
+  claim result.size > 0
+    and result[0].receiver == receiver
+    and gives_quorum(result, receiver, cluster)
+
+  // Nothing is forged, and nothing comes early.
+  claim every delivery in result {
+    cluster.sent.get(delivery.step, delivery.sender) is not none
+      and not cluster.nodes[receiver].step.is_before(delivery.step)
+  }
+
   step = cluster.nodes[receiver].step
-  senders = choose_senders(cluster, step, wanted)
   deliveries = with_repeats(step, senders, receiver)
   prove deliveries.has(Delivery { step, sender: senders[0], receiver })
   prove deliveries.size > 0 and deliveries[0].receiver == receiver
@@ -236,7 +254,7 @@ fn choose_senders(cluster: Cluster, step: Step, wanted: Tally) -> List<NodeId> {
 
 // Replays each sender's message from the round before, and delivers its current one twice. That
 // would fool a node that counted messages and not senders, or that mixed up its rounds.
-pub fn with_repeats(step: Step, senders: [NodeId], receiver: NodeId) -> List<Delivery> {
+fn with_repeats(step: Step, senders: [NodeId], receiver: NodeId) -> List<Delivery> {
   claim every sender in senders { result.has(Delivery { step, sender, receiver }) }
   claim every delivery in result {
     delivery.receiver == receiver

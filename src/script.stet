@@ -43,6 +43,37 @@ pub type Script {
   pub readonly moves: List<ScriptedMove> = [],
   reached: List<Step>,  // Each node's step after all of the moves.
 }
+  claim is_legal(@moves, @membership, @crashes)
+  claim @reached.size == @membership.size
+  claim every id, step in @reached { step.number() == moves_made(@moves, id) }
+
+pub spec fn moves_made(moves: [ScriptedMove], id: Int) -> Int {
+  moves.count(move => move.receiver == id)
+}
+
+pub spec fn is_legal(moves: [ScriptedMove], membership: Membership, crashes: Crashes) -> Bool {
+  every at, move in moves { may_follow(moves[..at], move, membership, crashes) }
+}
+
+// After the earlier moves, the receiver is in this step and hasn't crashed. The senders are a
+// quorum, and each of them has reached the step without crashing.
+pub spec fn may_follow(
+  earlier: [ScriptedMove],
+  move: ScriptedMove,
+  membership: Membership,
+  crashes: Crashes,
+) -> Bool {
+  move.receiver < membership.size
+    and moves_made(earlier, move.receiver) == move.step.number()
+    and not is_down(crashes, move.receiver, move.step.round)
+    and move.senders.size == membership.size - membership.tolerated
+    and move.senders.all_distinct(sender => sender)
+    and every sender in move.senders {
+      sender < membership.size
+        and moves_made(earlier, sender) >= move.step.number()
+        and not is_down(crashes, sender, move.step.round)
+    }
+}
 
 pub fn Script.new(membership: Membership, crashes: Crashes) -> Script {
   Script { membership, crashes, reached: List.filled(membership.size, preferences(1)) }
@@ -70,6 +101,13 @@ fn read_node(word: [u8], size: Size) -> NodeId {
 
 // Adds a move in the step that the receiver has reached.
 fn Script.add(edit self, receiver: NodeId, take senders: List<NodeId>) {
+  require receiver < @membership.size, senders.all(sender => sender < @membership.size)
+
+  // It refuses just the moves that couldn't be made.
+  spec move = ScriptedMove { receiver, step: (old @reached)[receiver], senders: old senders }
+  claim succeeds == may_follow(old @moves, move, @membership, @crashes)
+  claim @moves == if succeeds { old @moves + [move] } else { old @moves }
+
   quorum = @membership.quorum()
   if senders.size != quorum { fail Problem.not_a_quorum(senders.size, quorum) }
   if first_repeat(senders) is some(sender) { fail Problem.repeated_sender(sender) }
@@ -86,8 +124,13 @@ fn Script.add(edit self, receiver: NodeId, take senders: List<NodeId>) {
 }
 
 fn first_repeat(senders: [NodeId]) -> NodeId? {
+  claim (result is none) == senders.all_distinct(sender => sender)
+
   var seen = Set<NodeId>()
-  for sender in senders {
+  for at, sender in senders {
+    invariant every id: NodeId { seen.has(id) == senders[..at].has(id) }
+    invariant senders[..at].all_distinct(id => id)
+
     if seen.has(sender) { return sender }
     seen.add(sender)
   }

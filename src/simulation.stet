@@ -6,7 +6,7 @@ import ./messages { NodeId, Step, Vote, next_round }
 import ./moves { Move, MoveLog }
 import ./node { Decision, Node }
 import ./opponent { Strategy, has_heard }
-import ./script { ScriptedMove }
+import ./script { ScriptedMove, is_legal, may_follow, moves_made }
 
 // A run is decided once every node that hasn't crashed has decided. The round is that of the last
 // decision.
@@ -30,6 +30,8 @@ pub fn run(
   script: [ScriptedMove] = [],
   records_moves: Bool = false,
 ) -> Run {
+  proved require can_play(script, start)
+
   // Whoever crashes, the run ends, and could only panic by counting past 2^63.
   claim terminates
   claim never panics except [next_round, Traffic.count]
@@ -71,6 +73,20 @@ pub fn run(
   Run { outcome, cluster, traffic, moves: log.moves }
 }
 
+// Any moves were checked for this cluster, in which nothing has happened yet.
+pub spec fn can_play(script: [ScriptedMove], cluster: Cluster) -> Bool {
+  is_legal(script, cluster.membership, cluster.crashes)
+    and (script.size == 0 or has_played([], cluster))
+}
+
+// Each node has made its moves, as far as the limit allows, and has heard nothing since.
+pub spec fn has_played(moves: [ScriptedMove], cluster: Cluster) -> Bool {
+  every id, node in cluster.nodes {
+    node.inbox.is_empty()
+      and node.step.number() == min(moves_made(moves, id), 2 * cluster.round_limit)
+  }
+}
+
 // Skipping a move past the limit holds up no other, since a move only hears its own round.
 fn play_script(
   edit cluster: Cluster,
@@ -79,10 +95,22 @@ fn play_script(
   edit traffic: Traffic,
   edit log: MoveLog,
 ) {
-  for move in script {
+  proved require can_play(script, cluster)
+  claim never panics except [next_round, Traffic.count]
+  claim cluster.continues(old cluster)
+  claim if shows_only(old cluster, coins) { shows_only(cluster, coins) }
+
+  // It plays the whole script, unless the run ends first.
+  claim script.size == 0 or is_over(cluster) or has_played(script, cluster)
+
+  for at, move in script {
+    invariant cluster.continues(old cluster)
+    invariant script.size == 0 or has_played(script[..at], cluster)
+
+    prove may_follow(script[..at], move, cluster.membership, cluster.crashes)
     if is_over(cluster) { return }
     if move.step.round > cluster.round_limit { continue }
-    deliveries = opponent.with_repeats(move.step, move.senders, move.receiver)
+    deliveries = opponent.deliveries_for(cluster, move.receiver, move.senders)
     serve(edit cluster, deliveries, coins, edit traffic, edit log)
   }
 }
@@ -105,8 +133,14 @@ fn serve(
   claim cluster.continues(old cluster) and cluster.steps_left() < (old cluster).steps_left()
   claim if shows_only(old cluster, coins) { shows_only(cluster, coins) }
 
+  // The receiver takes just one step, unless it's given messages early.
   spec id = deliveries[0].receiver
-  spec step = cluster.nodes[id].step
+  spec step = (old cluster).nodes[id].step
+  spec has_nothing_early = (old cluster).nodes[id].inbox.is_empty()
+    and every delivery in deliveries { not step.is_before(delivery.step) }
+  claim cluster.changes_only(id, old cluster)
+  claim if has_nothing_early { has_finished(cluster.nodes[id], step) }
+
   for at, delivery in deliveries {
     invariant cluster.continues(old cluster) and cluster.steps_left() <= (old cluster).steps_left()
 
@@ -117,8 +151,18 @@ fn serve(
         and (at == 0 or not cluster.nodes[id].has_quorum())
     }
 
+    invariant cluster.changes_only(id, old cluster)
+    invariant if has_nothing_early {
+      if cluster.steps_left() == (old cluster).steps_left() {
+        cluster.nodes[id].inbox.holds_only(step)
+      } else {
+        has_finished(cluster.nodes[id], step)
+      }
+    }
+
     prove delivery.receiver == id and id < cluster.nodes.size
     traffic.count(cluster.deliver(delivery))
+    proof messages.counts_nobody(cluster.nodes[id].inbox, cluster.nodes[id].step)
     catch_up(edit cluster, delivery.receiver, coins, edit log)
   }
 }
@@ -131,13 +175,31 @@ fn catch_up(edit cluster: Cluster, id: NodeId, coins: Coins, edit log: MoveLog) 
   claim identical(cluster, old cluster) or cluster.steps_left() < (old cluster).steps_left()
   claim if shows_only(old cluster, coins) { shows_only(cluster, coins) }
 
+  spec step = (old cluster).nodes[id].step
+  spec has_nothing_early = (old cluster).nodes[id].inbox.holds_only(step)
+  claim cluster.changes_only(id, old cluster)
+  claim if not (old cluster).can_advance(id) { identical(cluster, old cluster) }
+  claim if has_nothing_early {
+    identical(cluster, old cluster) or has_finished(cluster.nodes[id], step)
+  }
+
   while cluster.can_advance(id) {
+    invariant if has_nothing_early {
+      identical(cluster, old cluster) or has_finished(cluster.nodes[id], step)
+    }
+
     decreases cluster.steps_left()
 
     coin = coins.toss(cluster.nodes[id].step.round, id)
     log.record(cluster.nodes[id], coin)
     cluster.advance(id, coin)
+    proof messages.counts_nobody(cluster.nodes[id].inbox, cluster.nodes[id].step)
   }
+}
+
+// The node is in the step after this one, and has yet to hear anything there.
+spec fn has_finished(node: Node, step: Step) -> Bool {
+  node.step.number() == step.number() + 1 and node.inbox.is_empty() and not node.has_quorum()
 }
 
 // What a reported outcome says about the nodes.
