@@ -70,7 +70,8 @@ pub spec fn node_has_grounds(node: Node, sent: Mailbox) -> Bool {
   node.inbox.is_within(sent)
     and (deciding_round(node) == 1 or is_divided(sent, deciding_round(node) - 1))
     and if node.decision is some(decision) {
-      proposing(sent, decision.round, decision.vote) > node.membership.tolerated
+      decision.round < node.step.round
+        and proposing(sent, decision.round, decision.vote) > node.membership.tolerated
     }
 }
 
@@ -178,6 +179,26 @@ pub proof fn follows_decision(sent: Mailbox, votes: [Vote], leader: Node, follow
         decision_binds(sent, leader.membership, votes, first, second.round)
       }
     }
+  }
+}
+
+// A node never hears a majority for both values, or both of them proposed. Once it has decided, it
+// hears only its decision proposed.
+pub spec fn hears_one_value(node: Node) -> Bool {
+  heard = node.heard()
+  if node.step.phase is :prefer { return 2 * min(heard.yes, heard.no) <= node.membership.size }
+  if node.decision is some(decision) { return heard.of(decision.vote) == heard.total() }
+  heard.yes == 0 or heard.no == 0
+}
+
+pub proof fn never_hears_both(sent: Mailbox, votes: [Vote], node: Node) {
+  require messages_have_grounds(sent, node.membership, votes), node_has_grounds(node, sent)
+  claim hears_one_value(node)
+
+  messages.counts_no_more_than(node.inbox, sent, node.step)
+  messages.counts_each_node_once(sent, preferences(node.step.round))
+  if node.decision is some(decision) {
+    decision_binds(sent, node.membership, votes, decision, node.step.round)
   }
 }
 

@@ -3,9 +3,10 @@
 import ./cluster { Cluster, Delivery, nodes_agree, quorum_survives, unanimity_wins_at_once }
 import ./coins { Coins }
 import ./messages { NodeId, Step, Vote, next_round }
-import ./moves { Move, MoveLog }
+import ./moves { Move, MoveLog, is_record_of }
 import ./node { Decision, Node }
 import ./opponent { Strategy, has_heard }
+import ./safety
 import ./script { ScriptedMove, is_legal, may_follow, moves_made }
 
 // A run is decided once every node that hasn't crashed has decided. The round is that of the last
@@ -51,6 +52,10 @@ pub fn run(
   }
 
   claim if shows_only(start, coins) { shows_only(result.cluster, coins) }
+
+  // There's a move for each step that was taken, or none at all.
+  claim result.moves.size
+    == if records_moves { start.steps_left() - result.cluster.steps_left() } else { 0 }
 
   var cluster = start, traffic = Traffic {}, log = MoveLog.new(records_moves)
   play_script(edit cluster, script, coins, edit traffic, edit log)
@@ -99,6 +104,7 @@ fn play_script(
   claim never panics except [next_round, Traffic.count]
   claim cluster.continues(old cluster)
   claim if shows_only(old cluster, coins) { shows_only(cluster, coins) }
+  claim log.has_gained((old cluster).steps_left() - cluster.steps_left(), old log)
 
   // It plays the whole script, unless the run ends first.
   claim script.size == 0 or is_over(cluster) or has_played(script, cluster)
@@ -132,6 +138,7 @@ fn serve(
   claim never panics except [next_round, Traffic.count]
   claim cluster.continues(old cluster) and cluster.steps_left() < (old cluster).steps_left()
   claim if shows_only(old cluster, coins) { shows_only(cluster, coins) }
+  claim log.has_gained((old cluster).steps_left() - cluster.steps_left(), old log)
 
   // The receiver takes just one step, unless it's given messages early.
   spec id = deliveries[0].receiver
@@ -174,6 +181,7 @@ fn catch_up(edit cluster: Cluster, id: NodeId, coins: Coins, edit log: MoveLog) 
   claim cluster.continues(old cluster) and not cluster.can_advance(id)
   claim identical(cluster, old cluster) or cluster.steps_left() < (old cluster).steps_left()
   claim if shows_only(old cluster, coins) { shows_only(cluster, coins) }
+  claim log.has_gained((old cluster).steps_left() - cluster.steps_left(), old log)
 
   spec step = (old cluster).nodes[id].step
   spec has_nothing_early = (old cluster).nodes[id].inbox.holds_only(step)
@@ -190,11 +198,24 @@ fn catch_up(edit cluster: Cluster, id: NodeId, coins: Coins, edit log: MoveLog) 
 
     decreases cluster.steps_left()
 
-    coin = coins.toss(cluster.nodes[id].step.round, id)
-    log.record(cluster.nodes[id], coin)
-    cluster.advance(id, coin)
+    take_step(edit cluster, id, coins.toss(cluster.nodes[id].step.round, id), edit log)
     proof messages.counts_nobody(cluster.nodes[id].inbox, cluster.nodes[id].step)
   }
+}
+
+fn take_step(edit cluster: Cluster, id: NodeId, coin: Vote, edit log: MoveLog) {
+  proved require id < cluster.nodes.size and cluster.can_advance(id)
+
+  // The move that's recorded is the one that the node makes.
+  claim if log.is_wanted {
+    log.moves.last() is some(move)
+      and log.moves == (old log).moves + [move]
+      and is_record_of(move, (old cluster).nodes[id], cluster.nodes[id])
+  }
+
+  proof safety.never_hears_both(cluster.sent, cluster.votes, cluster.nodes[id])
+  log.record(cluster.nodes[id], coin)
+  cluster.advance(id, coin)
 }
 
 // The node is in the step after this one, and has yet to hear anything there.
