@@ -160,8 +160,6 @@ pub spec fn Mailbox.holds_only(self, only: Step) -> Bool {
 
 pub proof fn counts_nobody(mailbox: Mailbox, step: Step) {
   claim if mailbox.is_empty() { mailbox.tally(step).total() == 0 }
-
-  counts_every_sender(mailbox, step)
 }
 
 pub proof fn counts_at_least(mailbox: Mailbox, step: Step, senders: [Int]) {

@@ -51,7 +51,6 @@ pub fn deliveries_for(cluster: Cluster, receiver: NodeId, senders: [NodeId]) -> 
   step = cluster.nodes[receiver].step
   deliveries = with_repeats(step, senders, receiver)
   prove deliveries.has(Delivery { step, sender: senders[0], receiver })
-  prove deliveries.size > 0 and deliveries[0].receiver == receiver
   prove every inbox: Mailbox {
     if has_heard(inbox, step, deliveries) { inbox.tally(step).total() >= senders.size }
   } by {

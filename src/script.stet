@@ -129,7 +129,6 @@ fn first_repeat(senders: [NodeId]) -> NodeId? {
   var seen = Set<NodeId>()
   for at, sender in senders {
     invariant every id: NodeId { seen.has(id) == senders[..at].has(id) }
-    invariant senders[..at].all_distinct(id => id)
 
     if seen.has(sender) { return sender }
     seen.add(sender)

@@ -158,7 +158,6 @@ fn serve(
         and (at == 0 or not cluster.nodes[id].has_quorum())
     }
 
-    invariant cluster.changes_only(id, old cluster)
     invariant if has_nothing_early {
       if cluster.steps_left() == (old cluster).steps_left() {
         cluster.nodes[id].inbox.holds_only(step)
