@@ -38,9 +38,24 @@ In each round, a node in a cluster of n that tolerates f crashes:
 | `-f`, `--tolerate N` | Sets f. The default is the most that's under half of the nodes. |
 | `-c`, `--crash NODE@ROUND` | Silences a node, counted from 1, from that round on, or from the start if there's no `@ROUND`. Repeat it for up to f nodes. |
 | `-o`, `--opponent NAME` | Chooses `lockstep`, which is the default, or `ambush`. |
-| `-s`, `--summary` | Leaves out the histories. |
+| `-m`, `--moves` | Shows who heard whom, between each table and its verdict. |
+| `--script FILE` | Plays the file's moves at the start of every run. The opponent then carries on. |
+| `-s`, `--summary` | Leaves out the histories, and so the moves too. |
 
-## Three things to show a class
+## Moves and scripts
+A move is one node hearing a quorum, and so finishing its current step. `--moves` prints them in the order that they happened.
+
+    2 hears 1 3  # round 1 preferences Y.N -> proposes ?
+
+The letters are what node 2 heard from each node, with `.` for all the rest. A move ends with `proposes`, `decides`, `adopts` or `tosses`, or with `keeps` when a node that has already decided finishes another round.
+
+A script has a line `NODE hears SENDER...` for each move, which applies to the step that the node has reached. Senders may be in any order. Blank lines and anything from `#` on are ignored, so you can paste in a run's printed moves. With the same votes, seed, tolerance, crashes and limit, they repeat that coin's history against either opponent.
+- Every seed and both kinds of coin play the script, and the coins still come from the seed.
+- A run ends as soon as every node has decided, crashed or played to the limit. Moves left over are skipped, and so is any move in a round past the limit.
+- A node that has decided can still be moved, and nodes may run far ahead. The table goes up to the last round in which any node moved, but the verdict and the comparison count to the last decision.
+- The whole file is checked before anything is printed, including moves that would be skipped. A move needs exactly a quorum of different senders that have each sent that step's message, and a node that hasn't crashed. Otherwise the command exits with 2, and says which line is the first bad one and why.
+
+## Four things to show a class
 **A shared coin is much faster.** The `lockstep` opponent takes all the nodes through each step together. It lets one node propose the majority's value, and the nodes toss until a coin goes against that. With the default `--tolerate`, it loses only when every coin matches, so five private coins take 2^5 + 1 rounds on average, and a shared coin takes 3.
 
     $ tmp/main YYNNY 1..1000 --summary
@@ -65,9 +80,59 @@ A smaller `--tolerate` makes each node hear more of the others, so hiding the ma
     private coins   400  222  178          0       2    45.5    228
     shared coin     400  208    0        192       2  >481.0  >1000
 
+Here are the shared coin's moves in `tmp/main YYN 1 --opponent ambush --rounds 2 --moves`. Node 3 is left in round 1 until node 1 has tossed Y in round 2. It's then made to toss round 1's N, which builds a majority against that Y.
+
+    Seed 1, shared coin
+    round  prefers  proposes  tosses  decides
+        1  YYN      ??Y       N.N     ...
+        2  NYN      ??N       Y..     ...
+    1 hears 1 3  # round 1 preferences Y.N -> proposes ?
+    2 hears 1 3  # round 1 preferences Y.N -> proposes ?
+    1 hears 1 2  # round 1 proposals ??. -> tosses N
+    3 hears 1 2  # round 1 preferences YY. -> proposes Y
+    2 hears 1 3  # round 1 proposals ?.Y -> adopts Y
+    1 hears 1 2  # round 2 preferences NY. -> proposes ?
+    2 hears 1 2  # round 2 preferences NY. -> proposes ?
+    1 hears 1 2  # round 2 proposals ??. -> tosses Y
+    3 hears 1 2  # round 1 proposals ??. -> tosses N
+    3 hears 1 3  # round 2 preferences N.N -> proposes N
+    2 hears 1 3  # round 2 proposals ?.N -> adopts N
+    3 hears 1 3  # round 2 proposals ?.N -> adopts N
+    Undecided at the limit of 2 rounds. Messages: 60 delivered, 36 of them repeated or late.
+
 An ambush needs a starting majority that it can hide, and enough nodes to hold back. It can hold back f nodes, less any that have crashed, and those plus half of the n - f, rounded down, must be a majority. With no crashes, that means an f of at least 1 if n is odd, and at least 2 if it's even. With too few, it plays like `lockstep`. After a tied start, a shared coin decides in round 2 against either opponent.
 
 **Nobody has to notice a crash.** Try `tmp/main YYNNY 2 --crash 1@2 --crash 5@3`. Once f nodes have crashed, every survivor has to hear all the others. The opponent then has no choices left, and only the coins matter.
+
+**One node's decision binds the rest, even if it then crashes.** Both opponents put off every decision, so this takes a script. Save it as early.txt.
+
+    # Nodes 1 and 2 see the majority, and node 3 doesn't.
+    1 hears 1 2
+    2 hears 1 2
+    3 hears 1 3
+
+    # Only node 1 hears both proposals.
+    1 hears 1 2
+    2 hears 2 3
+    3 hears 2 3
+
+Then run `tmp/main YYN 1 --crash 1@2 --script early.txt --moves`. The others never learn that node 1 decided, but any quorum holds one of the proposals that it heard, so they adopt Y and don't toss.
+
+    Seed 1, private coins
+    round  prefers  proposes  tosses  decides
+        1  YYN      YY?       ...     Y..
+        2  xYY      xYY       x..     xYY
+    1 hears 1 2  # round 1 preferences YY. -> proposes Y
+    2 hears 1 2  # round 1 preferences YY. -> proposes Y
+    3 hears 1 3  # round 1 preferences Y.N -> proposes ?
+    1 hears 1 2  # round 1 proposals YY. -> decides Y
+    2 hears 2 3  # round 1 proposals .Y? -> adopts Y
+    3 hears 2 3  # round 1 proposals .Y? -> adopts Y
+    2 hears 2 3  # round 2 preferences .YY -> proposes Y
+    3 hears 2 3  # round 2 preferences .YY -> proposes Y
+    2 hears 2 3  # round 2 proposals .YY -> decides Y
+    3 hears 2 3  # round 2 proposals .YY -> decides Y
+    Decided yes in round 2. Messages: 48 delivered, 28 of them repeated or late.
 
 ## What's proved, and what's tested
 These are proved of the cluster, for any number of nodes, any coins, up to f crashes, and any way of delaying, reordering or repeating messages. The rules are in src/node.stet, the network is in src/cluster.stet, and the argument for agreement is in src/safety.stet.
@@ -77,18 +142,23 @@ These are proved of the cluster, for any number of nodes, any coins, up to f cra
 - Under each node's name, the network holds just what that node said, starting with its vote, and never changes it. A crashed node sends nothing.
 - A coin is on show once its node has tossed it, and only then. A coin that isn't tossed leaves no trace in the cluster.
 
-These are proved of every run, with either opponent, in src/simulation.stet.
+These are proved of every run, with either opponent and any accepted script, in src/simulation.stet. A script drives the same cluster, so all of the above holds for it too.
 - It ends, so nobody waits for a crashed node. It can't panic, short of running out of memory or counting 2^63 rounds or messages.
 - Each node tosses its own coin for the round that it's in, and a shared coin shows every node the same.
 - A unanimous start ends with that value decided in round 1.
-- If its outcome is decided, every node that hasn't crashed decided that value within the limit. If it's undecided, some node that hasn't crashed played up to the limit without deciding.
+- If its outcome is decided, every node that hasn't crashed decided that value within the limit. If it's undecided, some node that hasn't crashed played up to the limit without deciding. A node that finishes its last round before a crash counts as crashed, even if that round is the limit.
+- Unless the run ends first, each node takes one step for each of its scripted moves within the limit, before the opponent starts.
+- If moves are asked for, one is recorded for each step taken, with just what that node had heard and what it then did. Otherwise none is kept.
 
-Of the comparison, it's proved that both kinds of coin face the same start and the same opponent, and that an outcome is counted only for its own kind. The counts, and the fewest, most and total rounds, are proved to match the outcomes that were counted.
+Of a script, it's proved in src/script.stet that once a line's nodes have been read, its move is accepted if it could be made after the earlier ones, and refused if not. That check isn't given the votes, the coins or the limit.
+
+Of the comparison, it's proved that both kinds of coin face the same start, the same script and the same opponent, and that an outcome is counted only for its own kind. The counts, and the fewest, most and total rounds, are proved to match the outcomes that were counted.
 
 These are only tested.
-- **What's read and printed.** That covers the command line, that each seed is played and counted, the mean, and all of the text. For drawn command lines of up to 7 nodes, the histories are read back and checked against the rules, and the comparison against the histories.
+- **What's read and printed.** That covers the command line, a script's words and line numbers, that each seed is played and counted, the mean, and all of the text. For drawn command lines of up to 7 nodes, the histories are read back and checked against the rules, and the comparison against the histories.
+- **That a scripted move hears the very senders that it names,** that printed moves repeat their run, and that asking for them changes nothing. For up to 7 nodes, with drawn scripts and without, every line of a history is compared with a plain model, and its moves are played back against both opponents.
 - **That a whole run hides its untossed coins.** The proof stops at the cluster, which is all that the opponent is given besides its strategy. The build refuses any module but the simulation that tosses a coin, and a test checks that seeds which differ only in untossed coins give the same run.
-- **How soon a run decides.** The proofs allow any divided start to end undecided. For up to 9 nodes and every tolerance, `lockstep` is compared with an exact model, for every split and for drawn crashes, and `ambush` has to hold off a shared coin at least as long. Both opponents are compared with what theory gives for a few clusters, at the default tolerance and below it.
+- **How soon a run decides.** The proofs allow any divided start to end undecided. For up to 9 nodes and every tolerance, and with no script, `lockstep` is compared with an exact model, for every split and for drawn crashes, and `ambush` has to hold off a shared coin at least as long. Both opponents are compared with what theory gives for a few clusters, at the default tolerance and below it.
 - **The coins' fairness,** that private coins are independent of each other, and that a seed repeats its run.
 
-A run keeps its whole history, even with `--summary`, at a few hundred bytes a round for a small cluster. So a stalled ambush with a huge `--rounds` goes on until memory runs out. A round's time grows with the square of the nodes: 1,000 rounds take about a second with 101 nodes, and 25 seconds with 501.
+A run keeps its whole history, even with `--summary`, at a few hundred bytes a round for a small cluster. So a stalled ambush with a huge `--rounds` goes on until memory runs out. A round's time grows with the square of the nodes: 1,000 rounds take about a second with 101 nodes, and 25 seconds with 501. `--moves` keeps each run's moves until they're printed, and a script is held in memory throughout. For those 1,000 rounds, the moves take about 60 MB with 101 nodes and 1 GB with 501, or 2 GB as a script.
