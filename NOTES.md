@@ -1,7 +1,8 @@
 # Notes
 
 ## Open questions
-- **Should a crash show before its node gets there?** A script can run some nodes past a round in which another is due to crash, and the run can end before that one reaches the round. Its cells there could be `.`, as something that hasn't happened, or `x`. They're `x`, since `--crash` silences a node from that round on, wherever it has got to.
+- **What should `--casting-vote` do where it would break agreement?** In an odd cluster, both values can reach the count to propose. With `YNN --casting-vote 1`, hearing 1 and 2 proposes Y, and hearing 2 and 3 proposes N. Nodes could then decide differently, so rule 1 wins, and such a start is a wrong command line. README.md says just which starts those are. The alternative is to ignore the casting vote there, since a higher count would break rule 3.
+- **Which value does a node propose if both reach the count?** That only happens in an odd cluster with `-f 0`, as in `YNN -f 0 --casting-vote 1`. It proposes the one that more nodes prefer, here N, so a casting vote never overturns a majority of the cluster.
 
 ## Rules that must always hold
 1. No two nodes ever decide differently, whatever the coins show, however messages are delayed or repeated, and whatever a script says.
@@ -15,9 +16,11 @@
 9. Each node tosses its own coin for its own round, and both kinds of coin face the same start, the same script and the same opponent.
 10. The comparison counts every run once, for its own kind of coin.
 11. With the same start and seed, and no script, `ambush` never loses to a shared coin sooner than `lockstep` does.
-12. A run's printed moves, given back as a script with the same votes, seed, tolerance, crashes and limit, repeat that coin's history exactly, with either opponent.
+12. A run's printed moves, given back as a script with the same votes, seed, tolerance, crashes, casting vote and limit, repeat that coin's history exactly, with either opponent.
 13. The printed moves are just what each node acted on, and asking for them never changes a run.
 14. Whether a script is accepted never depends on the seeds, the coins or `--rounds`, and nothing is printed for one that's refused.
+15. The casting vote counts only for a node that heard it in that step, and repeating its message adds nothing.
+16. The casting vote never counts twice toward a quorum or a decision. Nobody waits for it, and nobody inherits it.
 
 ## Other rules
 - Time is counted in rounds. A run takes as many as its slowest node needed to decide, even if its table goes further.
@@ -27,8 +30,11 @@
 - A node keeps taking part after it decides, since others may need it for a quorum.
 - A node's message to itself goes through the network, and the opponent may delay it like any other.
 - A crash falls between rounds. What the node sent before then can still be delivered, and a decision that it made still counts.
+- A node's cells show `x` from its crash round on, even if the run ends before it gets there.
 - A toss depends only on the seed, the round and, for private coins, the node. The opponents use no randomness.
 - `ambush` is aimed at the shared coin, and against private coins it can do slightly worse than `lockstep`.
+- Whether a casting vote is refused depends on the votes, the tolerance and the crashes, and never on the seeds, the opponent, a script or `--rounds`.
+- `ambush` needs as many nodes to hold back with a casting vote as without. It doesn't single out that node to hold back.
 - A scripted move's messages are repeated and counted just as an opponent's are. A skipped move is neither printed nor counted.
 - A script's nodes are written in digits alone, and `hears` in lower case. A comment may hold any bytes, a byte-order mark at the start is ignored, and a script with no moves changes nothing.
 - Votes may be in either case. A seed is any 64-bit integer, a range includes both of its ends, and a seed that's given twice is played twice.
