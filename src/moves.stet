@@ -1,6 +1,6 @@
 // A record of who heard whom. A move is one node hearing a quorum, and so finishing its step.
 import ./messages { NodeId, Step, Value, Vote }
-import ./node { Node, conclusion_for, follows_rules, must_toss, proposal_for }
+import ./node { Node, conclusion_for, follows_rules, must_toss }
 import ./safety { hears_one_value }
 
 // A node that decided in an earlier round `keeps` its value.
@@ -29,9 +29,7 @@ fn move_of(node: Node, coin: Vote) -> Move {
 }
 
 fn ending_of(node: Node, coin: Vote) -> (Ending, Value) {
-  if node.step.phase is :prefer {
-    return (:proposes, proposal_for(node.heard(), node.membership))
-  }
+  if node.step.phase is :prefer { return (:proposes, node.proposal()) }
 
   match conclusion_for(node.heard(), node.membership) {
     :decide(vote) => (if node.decision is none { :decides } else { :keeps }, vote)

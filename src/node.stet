@@ -1,11 +1,12 @@
 // The rules that each node follows: Ben-Or's protocol for crash faults (PODC 1983).
 //
-// A node knows only the size of the cluster and the messages that it's given. It has no clock, and
+// A node knows only the cluster's membership and the messages that it's given. It has no clock, and
 // never asks who has crashed. It just waits for a quorum, which the survivors can always supply.
 import ./messages { Mailbox, Message, NodeId, Round, Step, Tally, Value, Vote, preferences }
 
-// How many nodes there are, and how many of them may crash.
-pub data Membership { size: Size, tolerated: Size } where 2 * tolerated < size
+// How many nodes there are, how many of them may crash, and which one has the casting vote, if any.
+pub data Membership { size: Size, tolerated: Size, caster: NodeId? = none }
+  where 2 * tolerated < size and if caster is some(id) { id < size }
 
 // How many nodes to wait for in each step.
 pub fn Membership.quorum(self) -> Size { @size - @tolerated }
@@ -13,11 +14,19 @@ pub fn Membership.quorum(self) -> Size { @size - @tolerated }
 // The fewest nodes that are more than half of the whole cluster.
 pub fn Membership.majority(self) -> Size { @size / 2 + 1 }
 
+// The caster's preference in this round, if the mailbox holds it.
+pub fn Membership.casting_vote(self, mailbox: Mailbox, round: Round) -> Value? {
+  mailbox.get(preferences(round), try @caster)
+}
+
 // Proposes a value that a majority of the cluster prefers. A majority of those heard isn't enough,
 // since two nodes could then propose different values.
-pub fn proposal_for(heard: Tally, membership: Membership) -> Value {
+pub fn proposal_for(heard: Tally, membership: Membership, casting_vote: Value? = none) -> Value {
   if heard.yes >= membership.majority() { return :yes }
   if heard.no >= membership.majority() { return :no }
+
+  // The tally has counted the casting vote once already.
+  if casting_vote is some(value) and heard.of(value) + 1 >= membership.majority() { return value }
   :unsure
 }
 
@@ -62,6 +71,11 @@ pub fn Node.receive(edit self, message: Message) -> ignorable Bool {
 
 pub fn Node.heard(self) -> Tally { @inbox.tally(@step) }
 
+// What the preferences that it has heard would have it propose.
+pub fn Node.proposal(self) -> Value {
+  proposal_for(@heard(), @membership, @membership.casting_vote(@inbox, @step.round))
+}
+
 pub fn Node.has_quorum(self) -> Bool { @heard().total() >= @membership.quorum() }
 
 // Acts on what it has heard, and moves to the next step. Returns true if it tossed, and so took
@@ -82,12 +96,10 @@ pub fn Node.advance(edit self, coin: Vote) -> Bool {
 
   heard = @heard()
   finished = @step
+  if finished.phase is :prefer { @value = @proposal() }
   @inbox.forget(finished)
   @step = finished.next()
-  if finished.phase is :prefer {
-    @value = proposal_for(heard, @membership)
-    return false
-  }
+  if finished.phase is :prefer { return false }
 
   conclusion = conclusion_for(heard, @membership)
   @value = match conclusion {
@@ -119,7 +131,13 @@ pub spec fn must_toss(node: Node) -> Bool {
   node.step.phase is :propose and node.heard().yes + node.heard().no == 0
 }
 
-// One step of the protocol, as Ben-Or states it.
+// The caster's preference counts twice, if the node has heard it in this step.
+pub spec fn count_for(node: Node, value: Value) -> Int {
+  is_cast = node.membership.caster is some(id) and node.inbox.get(node.step, id) == value
+  node.heard().of(value) + Int(is_cast)
+}
+
+// One step of the protocol, as Ben-Or states it, but for the casting vote.
 pub spec fn follows_rules(before: Node, after: Node, coin: Vote) -> Bool {
   heard = before.heard()
   size = before.membership.size
@@ -134,6 +152,8 @@ pub spec fn follows_rules(before: Node, after: Node, coin: Vote) -> Bool {
       and after.decision == before.decision
       and if 2 * heard.yes > size or 2 * heard.no > size {
         after.value is not :unsure and 2 * heard.of(after.value) > size
+      } else if 2 * count_for(before, :yes) > size or 2 * count_for(before, :no) > size {
+        after.value is not :unsure and 2 * count_for(before, after.value) > size
       } else {
         after.value is :unsure
       }

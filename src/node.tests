@@ -70,3 +70,41 @@ test "an early message waits for its step, and a late one is dropped" {
   node.hear(preferences(1), [:yes, :yes, :yes, :no])
   expect node.inbox.tally(preferences(1)) == Tally {}
 }
+
+fn one_of_four(caster: NodeId) -> Node {
+  Node.new(3, Membership { size: 4, tolerated: 1, caster }, :yes)
+}
+
+test "the casting vote counts twice, however often it's heard, but only if it's heard" {
+  (caster, expected) = each((0, Value.yes), (1, Value.yes), (2, Value.unsure), (3, Value.unsure))
+  var node = one_of_four(caster)
+  for _ in 0..each(1, 3) { node.hear(preferences(1), [:yes, :yes, :no]) }
+  _ = node.advance(:no)
+  expect node.value == expected
+}
+
+test "the caster's messages for other steps add nothing" {
+  var node = one_of_four(caster: 3)
+  node.receive(Message { sender: 3, step: each(proposals(1), preferences(2)), value: :yes })
+  node.hear(preferences(1), [:yes, :yes, :no])
+  _ = node.advance(:no)
+  expect node.value == :unsure
+}
+
+test "the caster counts once toward a quorum, and once toward a decision" {
+  var node = one_of_four(caster: 0)
+  node.hear(preferences(1), [:yes, :yes])
+  expect not node.has_quorum()
+
+  node.hear(preferences(1), [:yes, :yes, :no])
+  _ = node.advance(:no)
+  node.hear(proposals(1), [:yes, :unsure, :unsure])
+  expect not node.advance(:no)
+  expect node.value == :yes and node.decision is none
+}
+
+test "a casting vote doesn't overturn a majority of the cluster" {
+  three = Membership { size: 3, tolerated: 0, caster: 0 }
+  expect proposal_for(Tally { yes: 1, no: 2 }, three, casting_vote: :yes) == :no
+  expect proposal_for(Tally { yes: 2, no: 1 }, three, casting_vote: :no) == :yes
+}

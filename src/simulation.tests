@@ -67,7 +67,7 @@ test "the opponent holds out for less long when fewer crashes are tolerated" {
 
 // Predicts a lockstep run from its coins alone, without any nodes or messages.
 fn lockstep_model(start: Cluster, coins: Coins) -> Outcome {
-  Membership { size, tolerated } = start.membership
+  Membership { size, tolerated, .. } = start.membership
 
   // With a smaller minority than this, every quorum holds a majority of the cluster.
   needed = size - tolerated - size / 2
