@@ -85,6 +85,25 @@ spec fn steps_from(step: Step, round_limit: Round) -> Int {
   max(2 * (round_limit - step.round) + if step.phase is :prefer { 2 } else { 1 }, 0)
 }
 
+// Whether a casting vote would let some order of messages, with some coins, make two nodes decide
+// differently. That takes a round in which both values reach the count to propose, as YNN's do if
+// the first node has the casting vote. Only an odd cluster with every node up has enough votes.
+pub fn could_disagree(membership: Membership, votes: [Vote], crashes: Crashes) -> Bool {
+  require votes.size == membership.size
+
+  caster = membership.caster else return false
+  if membership.size % 2 == 0 { return false }
+
+  // If every quorum holds a majority of the cluster, all the nodes decide that value in round 1.
+  (yes, no) = (votes.count(vote => vote is :yes), votes.count(vote => vote is :no))
+  if max(yes, no) - membership.tolerated >= membership.majority() { return false }
+
+  // Otherwise both values can be proposed in round 1, or else the first tosses can lead to that.
+  casters_side = if votes[caster] is :yes { yes } else { no }
+  round = if casters_side + 1 == membership.majority() { 1 } else { 2 }
+  every id in 0..membership.size { not is_down(crashes, id, round) }
+}
+
 pub fn Cluster.new(
   membership: Membership,
   votes: [Vote],
@@ -92,6 +111,7 @@ pub fn Cluster.new(
   crashes: Crashes = Map(),
 ) -> Cluster {
   require votes.size == membership.size, crashes.size <= membership.tolerated
+  require not could_disagree(membership, votes, crashes)
   claim result.membership == membership and result.votes == votes
   claim result.round_limit == round_limit and identical(result.crashes, crashes)
   claim identical(result.tosses, Mailbox.new(votes.size))

@@ -1,5 +1,6 @@
 import random
 import ./messages { Value, preferences, proposals }
+import ./search { finds_disagreement }
 
 const no_limit = Int.max_value()
 
@@ -67,7 +68,14 @@ type Votes = List<Vote> where 1 <= it.size <= 7
 test "all nodes decide alike when they act in any order" (votes: Votes, seed: Int) {
   var rng = random.new(seed)
   tolerated = rng.between(0, (votes.size - 1) / 2)
-  var cluster = Cluster.new(Membership { size: votes.size, tolerated }, votes, no_limit)
+  check_any_order(Membership { size: votes.size, tolerated }, votes, edit rng)
+
+  casting = Membership { size: votes.size, tolerated, caster: rng.below(votes.size) }
+  if not could_disagree(casting, votes, Map()) { check_any_order(casting, votes, edit rng) }
+}
+
+fn check_any_order(membership: Membership, votes: Votes, edit rng: random.Rng) {
+  var cluster = Cluster.new(membership, votes, no_limit)
   while cluster.nodes.any(each => each.decision is none) { cluster.move_at_random(edit rng) }
 
   decisions = cluster.nodes.filter_map(each => each.decision)
@@ -76,5 +84,23 @@ test "all nodes decide alike when they act in any order" (votes: Votes, seed: In
   for decision in decisions {
     expect decision.vote == first.vote and (decision.round - first.round).abs() <= 1
     if votes.all(vote => vote == first.vote) { expect decision.round == 1 }
+  }
+}
+
+test "a casting vote is ruled out just where a search finds two nodes deciding differently" {
+  size = each(1..=7)
+  (tolerated, yes) = (each(0..=(size - 1) / 2), each(0..=size))
+  votes = List.filled_by(size, id => if id < yes { Vote(:yes) } else { Vote(:no) })
+  var plans: List<Crashes> = [Map()]
+  if tolerated > 0 {
+    for round in 1..=3 { plans.push(Map.of_pairs([(0, round)])) }
+  }
+
+  for caster in [0, size - 1] {
+    membership = Membership { size, tolerated, caster }
+    for crashes in plans {
+      expect could_disagree(membership, votes, crashes)
+        == finds_disagreement(membership, votes, crashes, 3)
+    }
   }
 }
