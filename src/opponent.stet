@@ -4,7 +4,7 @@
 // been tossed. It never has the seed.
 import ./cluster { Cluster, Delivery, is_down, quorum_has_sent }
 import ./messages {
-  Mailbox, NodeId, Round, Step, Tally, Vote, next_round, opposite, preferences, proposals,
+  Mailbox, NodeId, Round, Step, Tally, Value, Vote, next_round, opposite, preferences, proposals,
 }
 
 // `lockstep` takes all the nodes through each step together. So a round's proposal is fixed before
@@ -16,8 +16,11 @@ import ./messages {
 // too few nodes to hold back, it plays `lockstep`.
 pub type Strategy = lockstep | ambush
 
-// A node to give a quorum to, and the most of each value that the opponent wants it to hear.
-type Move { receiver: NodeId, wanted: Tally }
+// The most of each value that the opponent wants a node to hear, and any sender to keep from it.
+type Wanted { most: Tally, hidden: NodeId? = none }
+
+// A node to give a quorum to.
+type Move { receiver: NodeId, wanted: Wanted }
 
 // Returns the next messages to deliver, which give one running node a quorum.
 pub fn next_deliveries(cluster: Cluster, strategy: Strategy) -> List<Delivery> {
@@ -103,7 +106,7 @@ fn next_move(cluster: Cluster, strategy: Strategy) -> Move {
   if played is :ambush and draw_out_coin(cluster, round) is some(move) { return move }
   wanted = match step.phase {
     :prefer => preferences_to_show(cluster, step.round)
-    :propose => proposals_to_show(cluster, step.round, played)
+    :propose => Wanted { most: proposals_to_show(cluster, receiver, step.round, played) }
   }
 
   Move { receiver, wanted }
@@ -113,9 +116,13 @@ fn next_move(cluster: Cluster, strategy: Strategy) -> Move {
 // it. If they can't, an even split may leave nobody able to propose, and a shared coin then unites
 // them.
 fn has_nodes_for_ambush(cluster: Cluster, round: Round) -> Bool {
-  quorum = cluster.membership.quorum()
-  held_back = cluster.nodes.count(node => not is_down(cluster.crashes, node.id, round)) - quorum
-  quorum / 2 + held_back >= cluster.membership.majority()
+  cluster.membership.quorum() / 2 + left_over(cluster, round) >= cluster.membership.majority()
+}
+
+// How many of the nodes that are up in this round a quorum can do without.
+fn left_over(cluster: Cluster, round: Round) -> Int {
+  alive = cluster.nodes.count(node => not is_down(cluster.crashes, node.id, round))
+  alive - cluster.membership.quorum()
 }
 
 // As soon as a divided quorum has entered a round, hurries it on to its first toss.
@@ -124,9 +131,9 @@ fn draw_out_coin(cluster: Cluster, round: Round) -> Move? {
   if not can_hide_majority(cluster, round) { return none }
   quorum = cluster.membership.quorum()
   (step, wanted) = if cluster.sent.tally(proposals(round)).unsure < quorum {
-    (preferences(round), no_majority(cluster))
+    (preferences(round), no_majority(cluster, round))
   } else {
-    (proposals(round), Tally { unsure: quorum })
+    (proposals(round), Wanted { most: Tally { unsure: quorum } })
   }
 
   receiver = try cluster.nodes.find_where(node => node.step == step and cluster.is_running(node.id))
@@ -135,12 +142,28 @@ fn draw_out_coin(cluster: Cluster, round: Round) -> Move? {
 
 fn can_hide_majority(cluster: Cluster, round: Round) -> Bool {
   sent = cluster.sent.tally(preferences(round))
-  most = no_majority(cluster)
-  min(sent.yes, most.yes) + min(sent.no, most.no) >= cluster.membership.quorum()
+  Wanted { most, hidden } = no_majority(cluster, round)
+  unheard = if hidden is some(id) { cluster.sent.get(preferences(round), id) } else { none }
+  (yes, no) = (sent.yes - Int(unheard == :yes), sent.no - Int(unheard == :no))
+  min(yes, most.yes) + min(no, most.no) >= cluster.membership.quorum()
 }
 
-fn no_majority(cluster: Cluster) -> Tally {
-  Tally { yes: cluster.membership.majority() - 1, no: cluster.membership.majority() - 1 }
+// Hides the caster if its side has the count to propose, since the same count then holds one more
+// sender.
+fn no_majority(cluster: Cluster, round: Round) -> Wanted {
+  majority = cluster.membership.majority()
+  is_winning = cluster.membership.casting_vote(cluster.sent, round) is some(value)
+    and count_sent(cluster, round, value) >= majority
+  Wanted {
+    most: Tally { yes: majority - 1, no: majority - 1 },
+    hidden: if is_winning { cluster.membership.caster } else { none },
+  }
+}
+
+// What a node would count for this value, if it heard every preference sent so far in the round.
+fn count_sent(cluster: Cluster, round: Round, value: Value) -> Int {
+  is_cast = cluster.membership.casting_vote(cluster.sent, round) == value
+  cluster.sent.tally(preferences(round)).of(value) + Int(is_cast)
 }
 
 fn furthest_behind(cluster: Cluster) -> NodeId {
@@ -169,21 +192,31 @@ fn furthest_behind(cluster: Cluster) -> NodeId {
 
 // Lets just one node see the majority. Its proposal is too few to decide on, but it can be shown to
 // any node that the opponent would rather not have toss.
-fn preferences_to_show(cluster: Cluster, round: Round) -> Tally {
+fn preferences_to_show(cluster: Cluster, round: Round) -> Wanted {
   majority = cluster.membership.majority()
   if proposed(cluster, round) is none {
-    sent = cluster.sent.tally(preferences(round))
-    if sent.yes >= majority { return Tally { yes: majority } }
-    if sent.no >= majority { return Tally { no: majority } }
+    if count_sent(cluster, round, :yes) >= majority {
+      return Wanted { most: Tally { yes: majority } }
+    }
+
+    if count_sent(cluster, round, :no) >= majority {
+      return Wanted { most: Tally { no: majority } }
+    }
   }
 
-  no_majority(cluster)
+  no_majority(cluster, round)
 }
 
 // Shows a node the round's one proposal if it's to adopt that, and otherwise leaves it to toss.
-fn proposals_to_show(cluster: Cluster, round: Round, strategy: Strategy) -> Tally {
+fn proposals_to_show(
+  cluster: Cluster,
+  receiver: NodeId,
+  round: Round,
+  strategy: Strategy,
+) -> Tally {
   quorum = cluster.membership.quorum()
-  if proposed(cluster, round) is some(vote) and should_adopt(cluster, round, vote, strategy) {
+  if proposed(cluster, round) is some(vote)
+      and should_adopt(cluster, receiver, round, vote, strategy) {
     var wanted = Tally { unsure: quorum - 1 }
     wanted.add(vote)
     return wanted
@@ -193,9 +226,16 @@ fn proposals_to_show(cluster: Cluster, round: Round, strategy: Strategy) -> Tall
 }
 
 // The nodes toss until enough coins have gone against the proposal, and the rest adopt it.
-fn should_adopt(cluster: Cluster, round: Round, proposal: Vote, strategy: Strategy) -> Bool {
+fn should_adopt(
+  cluster: Cluster,
+  receiver: NodeId,
+  round: Round,
+  proposal: Vote,
+  strategy: Strategy,
+) -> Bool {
   // A node that was held back is steered away from the next round's coin.
-  if tossed(cluster, next_round(round)) is some(coin) { return coin != proposal }
+  next = next_round(round)
+  if tossed(cluster, next) is some(coin) { return coin != proposal }
 
   quorum = cluster.membership.quorum()
   dissenters_needed = match strategy {
@@ -205,7 +245,21 @@ fn should_adopt(cluster: Cluster, round: Round, proposal: Vote, strategy: Strate
     :ambush => quorum / 2
   }
 
-  cluster.sent.tally(preferences(next_round(round))).of(opposite(proposal)) >= dissenters_needed
+  if not must_hear_caster(cluster, next) {
+    return cluster.sent.tally(preferences(next)).of(opposite(proposal)) >= dissenters_needed
+  }
+
+  // A casting vote that can't be hidden takes one more to balance. The caster's own toss mustn't
+  // give the dissenters a majority.
+  dissent = count_sent(cluster, next, opposite(proposal))
+  dissent > dissenters_needed
+    or (receiver == cluster.membership.caster and dissent + 2 >= cluster.membership.majority())
+}
+
+fn must_hear_caster(cluster: Cluster, round: Round) -> Bool {
+  cluster.membership.caster is some(id)
+    and not is_down(cluster.crashes, id, round)
+    and left_over(cluster, round) == 0
 }
 
 fn proposed(cluster: Cluster, round: Round) -> Vote? {
@@ -222,7 +276,7 @@ fn any_vote(tally: Tally) -> Vote? {
 
 // Returns a quorum of senders with up to the wanted number of each value. If those are too few, it
 // has to let others through, since no message between running nodes may be held back for ever.
-fn choose_senders(cluster: Cluster, step: Step, wanted: Tally) -> List<NodeId> {
+fn choose_senders(cluster: Cluster, step: Step, wanted: Wanted) -> List<NodeId> {
   proved require cluster.sent.tally(step).total() >= cluster.membership.quorum()
   claim never panics
   claim result.size == cluster.membership.quorum() and result.all_distinct(sender => sender)
@@ -241,8 +295,12 @@ fn choose_senders(cluster: Cluster, step: Step, wanted: Tally) -> List<NodeId> {
     invariant chosen.all_distinct(id => id) and others.all_distinct(id => id)
 
     value = cluster.sent.get(step, sender) else continue
-    if seen.of(value) < wanted.of(value) { chosen.push(sender) } else { others.push(sender) }
-    seen.add(value)
+    if seen.of(value) < wanted.most.of(value) and sender != wanted.hidden {
+      chosen.push(sender)
+      seen.add(value)
+    } else {
+      others.push(sender)
+    }
   }
 
   var senders = chosen + others

@@ -51,7 +51,7 @@ pub fn finds_disagreement(
   false
 }
 
-fn proposable(prefers: [Vote], quorums: [List<NodeId>], membership: Membership) -> List<Value> {
+pub fn proposable(prefers: [Vote], quorums: [List<NodeId>], membership: Membership) -> List<Value> {
   proposed = quorums.map(quorum => {
     var heard = Tally {}, casting_vote: Value? = none
     for id in quorum {
@@ -75,7 +75,7 @@ fn can_prefer(vote: Vote, conclusions: [Conclusion]) -> Bool {
   conclusions.has(:toss) or conclusions.has(:adopt(vote)) or conclusions.has(:decide(vote))
 }
 
-fn subsets(ids: [NodeId]) -> List<List<NodeId>> {
+pub fn subsets(ids: [NodeId]) -> List<List<NodeId>> {
   List.filled_by(1 << ids.size, mask => {
     var subset = List<NodeId>()
     for at, id in ids {

@@ -1,8 +1,9 @@
 import random
-import ./cluster { Crashes, is_down }
+import ./cluster { Crashes, could_disagree, is_down }
 import ./coins { Kind, Seed }
 import ./messages { Round, Vote, preferences, proposals }
 import ./node { Membership }
+import ./search { proposable, subsets }
 
 // Reads votes such as "YYN", and by default tolerates as many crashes as their number allows.
 fn cluster_of(letters: Str, round_limit: Round = 1000, tolerated: Size? = none) -> Cluster {
@@ -317,6 +318,85 @@ test "whoever crashes, the others play on until they agree or reach the limit" (
       :undecided => if node.decision is none and not is_down(crashes, id, limit) {
         expect cluster.sent.get(proposals(limit), id) is not none and node.step.round == limit + 1
       }
+    }
+  }
+}
+
+// The same start, with each node in turn that may have the casting vote.
+fn with_each_caster(start: Cluster) -> List<Cluster> {
+  List
+    .filled_by(start.votes.size, caster => Membership { ..start.membership, caster })
+    .filter(membership => not could_disagree(membership, start.votes, start.crashes))
+    .map(membership => Cluster.new(membership, start.votes, start.round_limit, start.crashes))
+}
+
+// If some quorum would hide a majority and another would show it, just one node proposes.
+fn check_proposals(cluster: Cluster, round: Round) {
+  alive = alive_in(cluster, round)
+  quorums = subsets(alive).filter(group => group.size == cluster.membership.quorum())
+  prefers = List.filled_by(cluster.votes.size, id => {
+    if cluster.sent.get(preferences(round), id) == :yes { Vote(:yes) } else { Vote(:no) }
+  })
+
+  possible = proposable(prefers, quorums, cluster.membership)
+  expected = if not possible.has(:unsure) { alive.size } else if possible.size > 1 { 1 } else { 0 }
+  sent = cluster.sent.tally(proposals(round))
+  expect sent.yes + sent.no == expected
+}
+
+test "both opponents show and hide a casting vote's majority whenever any quorum could" {
+  size = each(1..=8)
+  tolerated = each(0..=(size - 1) / 2)
+  (crash_count, strategy, kind) = (each(0..=tolerated), each(Strategy.all), each(Kind.all))
+  var rng = random.new(size)
+  for seed in 0..12 {
+    drawn = drawn_cluster(Membership { size, tolerated }, crash_count, edit rng)
+    for start in with_each_caster(drawn) {
+      Run { cluster, outcome, .. } = run(start, Coins { kind, seed }, strategy)
+      rounds = if outcome is :decided(last) { last.round } else { start.round_limit }
+      for round in 1..=rounds { check_proposals(cluster, round) }
+    }
+  }
+}
+
+test "with a casting vote too, an ambush never loses to a shared coin sooner than lockstep" {
+  size = each(1..=9)
+  tolerated = each(0..=(size - 1) / 2)
+  crash_count = each(0..=tolerated)
+  var rng = random.new(size)
+  for seed in 0..40 {
+    drawn = drawn_cluster(Membership { size, tolerated }, crash_count, edit rng)
+    coins = Coins { kind: :shared, seed }
+    for start in with_each_caster(drawn) {
+      expect rounds_held(start, coins, :ambush) >= rounds_held(start, coins, :lockstep)
+    }
+  }
+}
+
+test "lockstep plays a broken tie like any other majority" {
+  start = with_each_caster(cluster_of("YYNN"))[each(0..4)]
+  expect (mean_rounds(start, :private) - 17.0).abs() < 2.4
+  expect (mean_rounds(start, :shared) - 3.0).abs() < 0.22
+}
+
+test "a broken tie lets an ambush stall a shared coin, unless its first toss matches the caster" {
+  caster = each(0..6)
+  start = with_each_caster(cluster_of("YNYNYN", 30))[caster]
+  coins = Coins { kind: :shared, seed: each(0..6) }
+  is_stalled = run(start, coins, :ambush).outcome is :undecided
+  expect is_stalled == (coins.toss(1, 0) != start.votes[caster])
+}
+
+// From round 2 on every survivor hears all the others, so the opponent's last choice is who tosses.
+test "the opponents balance a casting vote that crashes are about to leave in every quorum" {
+  (size, tolerated) = each((4, 1), (5, 2), (6, 1), (6, 2), (7, 2), (7, 3), (8, 1), (8, 3))
+  intact = cluster_of("Y".repeat(size / 2 + 1).pad_end(size, 'N'), tolerated: tolerated)
+  crashes: Crashes = Map.of_pairs(List.filled_by(tolerated, id => (Size(id), Round(2))))
+  for start in with_each_caster(Cluster.new(intact.membership, intact.votes, 9, crashes)) {
+    for seed in 0..6 {
+      coins = Coins { kind: :shared, seed }
+      expected = if coins.toss(1, 0) is :yes { 1 } else { 2 }
+      for strategy in Strategy.all { expect rounds_held(start, coins, strategy) == expected }
     }
   }
 }
