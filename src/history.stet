@@ -12,7 +12,8 @@ pub const legend =
 pub fn heading(start: Cluster) -> Text {
   membership = start.membership
   nodes = membership.size.with_noun("node")
-  "{nodes}, of which {membership.tolerated} may crash. Each waits to hear from {membership.quorum()}.\n"
+  casting = if membership.caster is some(id) { "Node {id + 1} has the casting vote.\n" } else { "" }
+  "{nodes}, of which {membership.tolerated} may crash. Each waits to hear from {membership.quorum()}.\n{casting}"
 }
 
 // Prints a piece at a time, since a large cluster's moves can come to gigabytes of text.

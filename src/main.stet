@@ -5,11 +5,11 @@ import cli
 import io
 import system
 import ./arguments { Crash, Seeds, Votes }
-import ./cluster { Cluster, Crashes }
+import ./cluster { Cluster, Crashes, could_disagree }
 import ./coins { Coins, Kind }
 import ./comparison { Comparison }
 import ./history
-import ./messages { Round }
+import ./messages { NodeId, Round }
 import ./node { Membership }
 import ./opponent { Strategy }
 import ./script { Problem, Script, ScriptedMove }
@@ -24,6 +24,7 @@ data Options {
   rounds: Round = 1000,  // give up as undecided after this many rounds
   tolerate: Size?,  // how many nodes may crash (default: the most that's under half)
   crashes: List<Crash>,  // silence a node from a round on, as in 2@5, or from the start, as in 2
+  casting_vote: Int?,  // count this node's preference twice (nodes count from 1)
   opponent: Strategy = :lockstep,  // ambush holds nodes back until it has seen a coin
   script: cli.File?,  // play this file's moves, such as 2 hears 1 3, before the opponent's
   moves: Bool,  // show who heard whom in each history
@@ -36,6 +37,7 @@ Options is cli.Cli {
   rounds as "-r --rounds N",
   tolerate as "-f --tolerate N",
   crashes as "-c --crash NODE@ROUND",
+  casting_vote as "--casting-vote NODE",
   opponent as "-o --opponent",
   script as "--script FILE",
   moves as "-m --moves",
@@ -64,7 +66,23 @@ fn starting_cluster(options: Options) -> Cluster {
     fail invalid("--crash names more nodes than the {tolerated} tolerated")
   }
 
-  Cluster.new(Membership { size: votes.size, tolerated }, votes, options.rounds, crashes)
+  membership = Membership { size: votes.size, tolerated, caster: caster_of(options) }
+  if could_disagree(membership, votes, crashes) {
+    fail invalid(
+      "--casting-vote could make two nodes decide differently, since both Y and N could be proposed in this odd cluster"
+    )
+  }
+
+  Cluster.new(membership, votes, options.rounds, crashes)
+}
+
+fn caster_of(options: Options) -> NodeId? {
+  position = try options.casting_vote
+  if not (1 <= position <= options.votes.each.size) {
+    fail invalid("--casting-vote names a node that has no vote")
+  }
+
+  position - 1
 }
 
 fn invalid(message: LogLine) -> cli.Error { cli.invalid("coin-toss", message) }

@@ -446,3 +446,198 @@ test "any run matches a plain model, and its printed moves repeat it against eit
     }
   })
 }
+
+test "--casting-vote breaks a tie" with scenarios {
+  expected = """
+    4 nodes, of which 0 may crash. Each waits to hear from 4.
+    Node 3 has the casting vote.
+    Each letter is one node: Y yes, N no, ? saw no majority, . nothing, x crashed.
+
+    Seed 1, private coins
+    round  prefers  proposes  tosses  decides
+        1  YYNN     NNNN      ....    NNNN
+    Decided no in round 1. Messages: 64 delivered, 32 of them repeated or late.
+
+    Seed 1, shared coin
+    round  prefers  proposes  tosses  decides
+        1  YYNN     NNNN      ....    NNNN
+    Decided no in round 1. Messages: 64 delivered, 32 of them repeated or late.
+
+    How the runs ended, and how many rounds they took
+                   runs  yes  no  undecided  fewest  mean  most
+    private coins     1    0   1          0       1   1.0     1
+    shared coin       1    0   1          0       1   1.0     1
+
+    """
+  with_tool(() => { expect output_of("YYNN 1 -f 0 --casting-vote 3") == expected })
+}
+
+test "a casting vote loses to a majority, and is announced with --summary too" with scenarios {
+  expected = """
+    6 nodes, of which 0 may crash. Each waits to hear from 6.
+    Node 6 has the casting vote.
+
+    How the runs ended, and how many rounds they took
+                   runs  yes  no  undecided  fewest  mean  most
+    private coins    20   20   0          0       1   1.0     1
+    shared coin      20   20   0          0       1   1.0     1
+
+    """
+  with_tool(() => {
+    expect output_of("YYYYNN 1..20 -s -f 0 --casting-vote 6") == expected
+  })
+}
+
+test "a casting vote makes a majority of three survivors in six" with scenarios {
+  expected = """
+    6 nodes, of which 2 may crash. Each waits to hear from 4.
+    Node 4 has the casting vote.
+
+    How the runs ended, and how many rounds they took
+                   runs  yes  no  undecided  fewest  mean  most
+    private coins    20    0  20          0       1   1.0     1
+    shared coin      20    0  20          0       1   1.0     1
+
+    """
+  with_tool(() => {
+    expect output_of("YYYNNN 1..20 -s -c 1 -c 2 -o ambush --casting-vote 4") == expected
+  })
+}
+
+test "a casting vote counts in later rounds too" with scenarios {
+  expected = """
+    4 nodes, of which 1 may crash. Each waits to hear from 3.
+    Node 3 has the casting vote.
+    Each letter is one node: Y yes, N no, ? saw no majority, . nothing, x crashed.
+
+    Seed 2, private coins
+    round  prefers  proposes  tosses  decides
+        1  YYNx     ???x      YNNx    ...x
+        2  YNNx     NNNx      ...x    NNNx
+    Decided no in round 2. Messages: 90 delivered, 54 of them repeated or late.
+
+    Seed 2, shared coin
+    round  prefers  proposes  tosses  decides
+        1  YYNx     ???x      NNNx    ...x
+        2  NNNx     NNNx      ...x    NNNx
+    Decided no in round 2. Messages: 90 delivered, 54 of them repeated or late.
+
+    How the runs ended, and how many rounds they took
+                   runs  yes  no  undecided  fewest  mean  most
+    private coins     1    0   1          0       2   2.0     2
+    shared coin       1    0   1          0       2   2.0     2
+
+    """
+  with_tool(() => { expect output_of("YYNN 2 -c 4 --casting-vote 3") == expected })
+}
+
+test "nobody inherits a crashed node's casting vote" with scenarios {
+  expected = """
+    4 nodes, of which 1 may crash. Each waits to hear from 3.
+    Node 1 has the casting vote.
+    Each letter is one node: Y yes, N no, ? saw no majority, . nothing, x crashed.
+
+    Seed 1, private coins
+    round  prefers  proposes  tosses  decides
+        1  xNNY     x???      xYYN    x...
+        2  xYYN     x???      xNYN    x...
+    Undecided at the limit of 2 rounds. Messages: 90 delivered, 54 of them repeated or late.
+
+    Seed 1, shared coin
+    round  prefers  proposes  tosses  decides
+        1  xNNY     x???      xNNN    x...
+        2  xNNN     xNNN      x...    xNNN
+    Decided no in round 2. Messages: 90 delivered, 54 of them repeated or late.
+
+    How the runs ended, and how many rounds they took
+                   runs  yes  no  undecided  fewest  mean  most
+    private coins     1    0   0          1      >2  >2.0    >2
+    shared coin       1    0   1          0       2   2.0     2
+
+    """
+  with_tool(() => {
+    expect output_of("YNNY 1 -c 1 -r 2 --casting-vote 1") == expected
+  })
+}
+
+test "a scripted move counts the casting vote only if it hears it" with scenarios {
+  script = "1 hears 1 2 3\n2 hears 2 3 4\n3 hears 1 3 4\n4 hears 2 3 4\n"
+    + "1 hears 1 2 3\n2 hears 1 2 3\n3 hears 1 2 3\n4 hears 1 2 3\n"
+    + "1 hears 2 3 4\n2 hears 2 3 4\n3 hears 2 3 4\n4 hears 2 3 4\n".repeat(2)
+  history = """
+    round  prefers  proposes  tosses  decides
+        1  YYNN     Y???      ....    ....
+        2  YYYY     YYYY      ....    YYYY
+    1 hears 1 2 3  # round 1 preferences YYN. -> proposes Y
+    2 hears 2 3 4  # round 1 preferences .YNN -> proposes ?
+    3 hears 1 3 4  # round 1 preferences Y.NN -> proposes ?
+    4 hears 2 3 4  # round 1 preferences .YNN -> proposes ?
+    1 hears 1 2 3  # round 1 proposals Y??. -> adopts Y
+    2 hears 1 2 3  # round 1 proposals Y??. -> adopts Y
+    3 hears 1 2 3  # round 1 proposals Y??. -> adopts Y
+    4 hears 1 2 3  # round 1 proposals Y??. -> adopts Y
+    1 hears 2 3 4  # round 2 preferences .YYY -> proposes Y
+    2 hears 2 3 4  # round 2 preferences .YYY -> proposes Y
+    3 hears 2 3 4  # round 2 preferences .YYY -> proposes Y
+    4 hears 2 3 4  # round 2 preferences .YYY -> proposes Y
+    1 hears 2 3 4  # round 2 proposals .YYY -> decides Y
+    2 hears 2 3 4  # round 2 proposals .YYY -> decides Y
+    3 hears 2 3 4  # round 2 proposals .YYY -> decides Y
+    4 hears 2 3 4  # round 2 proposals .YYY -> decides Y
+    Decided yes in round 2. Messages: 120 delivered, 72 of them repeated or late.
+    """
+  stdout = """
+    4 nodes, of which 1 may crash. Each waits to hear from 3.
+    Node 1 has the casting vote.
+    Each letter is one node: Y yes, N no, ? saw no majority, . nothing, x crashed.
+
+    Seed 1, private coins
+    {history}
+
+    Seed 1, shared coin
+    {history}
+
+    How the runs ended, and how many rounds they took
+                   runs  yes  no  undecided  fewest  mean  most
+    private coins     1    1   0          0       2   2.0     2
+    shared coin       1    1   0          0       2   2.0     2
+
+    """
+  with_tool(() => {
+    expect run_script("YYNN 1 --casting-vote 1 --moves", script)
+      == CommandResult { exit_code: 0, stdout }
+  })
+}
+
+test "the caster is one sender in a scripted quorum" with scenarios {
+  with_tool(() => {
+    expect run_script("YYNN 1 --casting-vote 1", "1 hears 1 2 3\n2 hears 1 2\n")
+      == bad_line("line 2: a move needs exactly 3 senders, but this has 2")
+  })
+}
+
+test "--casting-vote is in the help, and has to name a node" with scenarios {
+  with_tool(() => {
+    expect output_of("--help").contains("\n  --casting-vote NODE ")
+    for position in [5, 0, -1, Int.min_value(), Int.max_value()] {
+      expect run_command("YYNN 1 --casting-vote {position}")
+        == refusal("--casting-vote names a node that has no vote")
+    }
+
+    expect run_command("YYNN 1 --casting-vote Y") == refusal("--casting-vote has to be an integer")
+  })
+}
+
+test "a casting vote in an odd cluster is refused only if it could break agreement" with scenarios {
+  with_tool(() => {
+    for start in ["YNN", "YYN", "YNN -c 1@2", "YYN -c 1@3", "YYNNN -f 1", "YYN -r 1"] {
+      expect run_command("{start} 1 --casting-vote 1") == refusal(
+        "--casting-vote could make two nodes decide differently, since both Y and N could be proposed in this odd cluster"
+      )
+    }
+
+    for start in ["N", "NNN", "YNN -f 0", "YNNNN -f 1", "YNN -c 1", "NYY -c 3", "NNY -c 3@2"] {
+      expect output_of("{start} 1 --casting-vote 1").count("\nDecided ") == 2
+    }
+  })
+}
