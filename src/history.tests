@@ -20,10 +20,10 @@ test "a printed history follows the rules, and its verdict follows from its rows
   strategy: Strategy,
   setup_seed: Int,
 ) {
-  setup = Setup.draw(votes, setup_seed)
-  membership = Membership { size: votes.size, tolerated: setup.tolerated }
-  start = Cluster.new(membership, votes, setup.limit, setup.crashes)
-  check_history(text_of(simulation.run(start, coins, strategy), coins), setup, coins)
+  for setup in Setup.draw(votes, setup_seed).without_and_with_caster(setup_seed) {
+    start = Cluster.new(setup.membership(), votes, setup.limit, setup.crashes)
+    check_history(text_of(simulation.run(start, coins, strategy), coins), setup, coins)
+  }
 }
 
 // The opponents put off every decision, so this plays round 1 by hand. Only the first node decides
@@ -70,15 +70,15 @@ test "drawn scripts give the model's history, at every size" {
   var rng = random.new(size)
   for seed in 0..60 {
     votes = List.filled_by(size, _ => if rng.chance(0.6) { Vote(:yes) } else { Vote(:no) })
-    setup = Setup.draw(votes, seed)
-    membership = Membership { size, tolerated: setup.tolerated }
-    lines = draw_script(setup, seed)
-    var script = Script.new(membership, setup.crashes)
-    for line in lines { script.add_line(line.text()) }
+    for setup in Setup.draw(votes, seed).without_and_with_caster(seed) {
+      lines = draw_script(setup, seed)
+      var script = Script.new(setup.membership(), setup.crashes)
+      for line in lines { script.add_line(line.text()) }
 
-    start = Cluster.new(membership, votes, setup.limit, setup.crashes)
-    coins = Coins { kind, seed }
-    run = simulation.run(start, coins, strategy, script.moves, records_moves: true)
-    check_moves(text_of(run, coins), setup, coins, lines)
+      start = Cluster.new(setup.membership(), votes, setup.limit, setup.crashes)
+      coins = Coins { kind, seed }
+      run = simulation.run(start, coins, strategy, script.moves, records_moves: true)
+      check_moves(text_of(run, coins), setup, coins, lines)
+    }
   }
 }

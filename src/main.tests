@@ -45,6 +45,7 @@ test "prints each coin's history, and how long it took" with scenarios {
 fn arguments_for(setup: Setup) -> Text {
   var text = "{Votes { each: setup.votes }} -f {setup.tolerated} -r {setup.limit}"
   for id, round in setup.crashes { text.add(" -c {id + 1}@{round}") }
+  if setup.caster is some(id) { text.add(" --casting-vote {id + 1}") }
   text
 }
 
@@ -55,7 +56,13 @@ test "the histories follow from the command line, and the comparison from the hi
   other_seed: Int,
   setup_seed: Int,
 ) with scenarios {
-  setup = Setup.draw(votes, setup_seed)
+  for setup in Setup.draw(votes, setup_seed).without_and_with_caster(setup_seed) {
+    check_output(setup, strategy, first_seed, other_seed)
+  }
+}
+
+fn check_output(setup: Setup, strategy: Strategy, first_seed: i32, other_seed: Int) {
+  votes = setup.votes
   seeds = List.filled_by(6, index => Int(first_seed) + index) + [other_seed]
   command = "{arguments_for(setup)} -o {strategy.name} -- {seeds[0]}..{seeds[5]} {other_seed}"
   with_tool(() => {
@@ -421,7 +428,12 @@ test "any run matches a plain model, and its printed moves repeat it against eit
   setup_seed: Int,
   script_seed: Int,
 ) with scenarios {
-  setup = Setup.draw(votes, setup_seed)
+  for setup in Setup.draw(votes, setup_seed).without_and_with_caster(setup_seed) {
+    check_replay(setup, strategy, seed, script_seed)
+  }
+}
+
+fn check_replay(setup: Setup, strategy: Strategy, seed: Int, script_seed: Int) {
   command = "{arguments_for(setup)} -- {seed}"
   with_tool(() => {
     for script in [List<model.Line>(), draw_script(setup, script_seed)] {

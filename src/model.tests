@@ -64,6 +64,15 @@ fn Model.is_over(self) -> Bool {
   every id in 0..@said.size { @decided.has(id) or not @is_in_play(id) }
 }
 
+// The caster's letter is written down twice. If both values then have the count, more nodes win.
+fn proposal_from(heard: [Char], caster: NodeId?) -> Char {
+  var counted = copy heard
+  if caster is some(id) { counted.push(heard[id]) }
+  enough =
+    [Char('Y'), 'N'].filter(value => 2 * counted.count(letter => letter == value) > heard.size)
+  enough.max_by(value => heard.count(letter => letter == value)) else '?'
+}
+
 // Returns the line that should be printed for this move.
 fn Model.play(edit self, line: Line) -> Text {
   (id, step) = (line.receiver, @step(line.receiver))
@@ -80,7 +89,7 @@ fn Model.play(edit self, line: Line) -> Text {
   (yes, no) = (heard.count(letter => letter == 'Y'), heard.count(letter => letter == 'N'))
   leading: Char = if yes > no { 'Y' } else { 'N' }
   (verb, value) = if step % 2 == 0 {
-    ("proposes", if 2 * max(yes, no) > heard.size { leading } else { Char('?') })
+    ("proposes", proposal_from(heard, @setup.caster))
   } else if @decided.get(id) is some((_, decision)) {
     ("keeps", decision)
   } else if max(yes, no) > @setup.tolerated {

@@ -1,10 +1,19 @@
 // Reads a printed history back, and checks it against the protocol as a student would.
 import random
+import ./cluster { could_disagree }
 import ./coins { Coins, Kind }
 import ./messages { NodeId, Round, Vote }
+import ./node { Membership }
 
 pub type Votes = List<Vote> where 1 <= it.size <= 7
-pub data Setup { votes: Votes, tolerated: Size, limit: Round, crashes: Map<NodeId, Round> }
+
+pub data Setup {
+  votes: Votes,
+  tolerated: Size,
+  limit: Round,
+  crashes: Map<NodeId, Round>,
+  caster: NodeId? = none,
+}
 
 // Draws any tolerance, a limit from 1 up, and crashes that may fall before or after that limit.
 pub fn Setup.draw(votes: Votes, seed: Int) -> Setup {
@@ -13,6 +22,19 @@ pub fn Setup.draw(votes: Votes, seed: Int) -> Setup {
   tolerated = if rng.chance(0.5) { most } else { rng.between(0, most) }
   for _ in 0..rng.between(0, tolerated) { crashes[rng.below(votes.size)] = rng.between(1, 4) }
   Setup { votes, tolerated, limit: rng.between(1, 9), crashes }
+}
+
+pub fn Setup.membership(self) -> Membership {
+  Membership { size: @votes.size, tolerated: @tolerated, caster: @caster }
+}
+
+// Returns this setup, and the same with a drawn caster, unless every node would be refused.
+pub fn Setup.without_and_with_caster(self, seed: Int) -> List<Setup> {
+  allowed = List
+    .filled_by(@votes.size, caster => Setup { ..self, caster })
+    .filter(setup => not could_disagree(setup.membership(), setup.votes, setup.crashes))
+  var rng = random.new(seed)
+  if rng.choice(allowed) is some(casting) { [self, casting] } else { [self] }
 }
 
 pub fn Setup.is_silent(self, id: NodeId, round: Round) -> Bool {
@@ -32,13 +54,15 @@ fn read_rows(lines: [Str]) -> List<Row> {
   rows
 }
 
-fn check_round(row: Row, tolerated: Int) {
-  size = row.prefers.size
+fn check_round(row: Row, setup: Setup) {
+  (size, tolerated) = (row.prefers.size, setup.tolerated)
+  counted = row.prefers + if setup.caster is some(id) { row.prefers[id..id + 1] } else { "" }
   for letter in ["Y", "N"] {
-    if row.proposes.contains(letter) { expect 2 * row.prefers.count(letter) > size }
+    if row.proposes.contains(letter) { expect 2 * counted.count(letter) > size }
     if row.decides.contains(letter) { expect row.proposes.count(letter) > tolerated }
   }
 
+  expect not (row.proposes.has('Y') and row.proposes.has('N'))
   if row.proposes.contains("?") {
     expect row.prefers.contains("Y") and row.prefers.contains("N")
   }
@@ -82,7 +106,7 @@ pub fn check_history(text: Str, setup: Setup, coins: Coins) {
   rows = read_rows(lines[2..lines.size - 1])
   for id in 0..setup.votes.size { check_node(rows, id, setup, coins) }
   for index, row in rows {
-    check_round(row, setup.tolerated)
+    check_round(row, setup)
     if rows.get(index + 1) is some(next) { check_next_round(row, next) }
     if coins.kind is :shared { expect not (row.tosses.has('Y') and row.tosses.has('N')) }
   }
