@@ -56,6 +56,7 @@ pub type Cluster {
       }
     }
   }
+  claim not could_disagree(@membership, @votes, @crashes)
   claim every method { @continues(old self) }
 
 // The later cluster has the same setup, and no message or decision has been changed or taken back.
@@ -111,7 +112,7 @@ pub fn Cluster.new(
   crashes: Crashes = Map(),
 ) -> Cluster {
   require votes.size == membership.size, crashes.size <= membership.tolerated
-  require not could_disagree(membership, votes, crashes)
+  proved require not could_disagree(membership, votes, crashes)
   claim result.membership == membership and result.votes == votes
   claim result.round_limit == round_limit and identical(result.crashes, crashes)
   claim identical(result.tosses, Mailbox.new(votes.size))
@@ -204,6 +205,39 @@ pub proof fn untossed_coin_is_hidden(cluster: Cluster, id: NodeId) {
   claim identical(advanced(cluster, id, :yes), advanced(cluster, id, :no))
 }
 
+// This is why it's enough to refuse the starts that `could_disagree` names.
+proof fn round_has_one_value(cluster: Cluster, round: Round) {
+  claim not safety.may_propose_both(cluster.sent, cluster.membership, round)
+
+  messages.counts_each_node_once(cluster.sent, preferences(round))
+  messages.counts_only_votes(cluster.sent, preferences(1), cluster.votes)
+  safety.stays_outvoted(cluster.sent, cluster.membership, cluster.votes, :yes, round)
+  safety.stays_outvoted(cluster.sent, cluster.membership, cluster.votes, :no, round)
+  prove every id in 0..cluster.nodes.size {
+    if is_down(cluster.crashes, id, round) {
+      cluster.sent.tally(preferences(round)).total() < cluster.nodes.size
+    }
+  } by {
+    messages.counts_one_short(cluster.sent, preferences(round), id)
+  }
+}
+
+pub proof fn proposals_agree(cluster: Cluster) {
+  claim safety.never_proposes_both(cluster.sent, cluster.membership)
+
+  // Even with a casting vote, Y and N are never both proposed in one round.
+  claim every round: Round {
+    proposed = cluster.sent.tally(messages.proposals(round))
+    proposed.yes == 0 or proposed.no == 0
+  }
+
+  prove every round: Round {
+    not safety.may_propose_both(cluster.sent, cluster.membership, round)
+  } by {
+    round_has_one_value(cluster, round)
+  }
+}
+
 // This holds for every Cluster, and so after any deliveries, crashes and coins.
 pub proof fn nodes_agree(cluster: Cluster) {
   // No two nodes ever decide differently.
@@ -224,6 +258,8 @@ pub proof fn nodes_agree(cluster: Cluster) {
   } by {
     safety.follows_decision(cluster.sent, cluster.votes, a, b)
   }
+
+  proposals_agree(cluster)
 }
 
 // After a unanimous start, each node has decided that value in round 1, or is still in round 1.

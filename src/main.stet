@@ -46,6 +46,9 @@ Options is cli.Cli {
 
 fn starting_cluster(options: Options) -> Cluster {
   claim if succeeds { simulation.has_played([], result) }
+  claim if succeeds {
+    result.membership.caster.map(id => id + 1) == options.casting_vote
+  }
 
   votes = options.votes.each
   most_tolerated = (votes.size - 1) / 2

@@ -193,6 +193,26 @@ pub proof fn counts_no_more_than(inner: Mailbox, outer: Mailbox, step: Step) {
   }
 }
 
+pub proof fn counts_one_short(mailbox: Mailbox, step: Step, silent: NodeId) {
+  require silent < mailbox.node_count, mailbox.get(step, silent) is none
+  claim mailbox.tally(step).total() < mailbox.node_count
+}
+
+pub proof fn counts_only_votes(mailbox: Mailbox, step: Step, votes: [Vote]) {
+  require votes.size == mailbox.node_count
+  require every id, vote in votes {
+    mailbox.get(step, id) is none or mailbox.get(step, id) == vote
+  }
+
+  claim mailbox.tally(step).yes <= votes.count(vote => vote is :yes)
+  claim mailbox.tally(step).no <= votes.count(vote => vote is :no)
+
+  if mailbox.polls.get(step) is some(poll) {
+    prove every id in 0..votes.size { mailbox.get(step, id) == poll.values[id] }
+    prove every id in 0..votes.size { poll.values[id] is none or poll.values[id] == votes[id] }
+  }
+}
+
 proof fn counts_grow(few: [Value?], all: [Value?], counted: Value) {
   require few.size == all.size, every i in 0..few.size { few[i] is none or few[i] == all[i] }
   claim few.count(value => value == counted) <= all.count(value => value == counted)

@@ -14,12 +14,28 @@ spec fn proposing(sent: Mailbox, round: Round, value: Value) -> Int {
   sent.tally(proposals(round)).of(value)
 }
 
-spec fn has_majority(sent: Mailbox, round: Round, value: Value) -> Bool {
-  2 * preferring(sent, round, value) > sent.node_count
+// Enough nodes prefer this value for a quorum to hold no majority of the cluster against it.
+spec fn can_block(sent: Mailbox, membership: Membership, round: Round, value: Value) -> Bool {
+  2 * (membership.size - membership.tolerated - preferring(sent, round, value)) <= membership.size
 }
 
-spec fn is_divided(sent: Mailbox, round: Round) -> Bool {
-  preferring(sent, round, :yes) > 0 and preferring(sent, round, :no) > 0
+spec fn may_propose(sent: Mailbox, membership: Membership, round: Round, value: Value) -> Bool {
+  is_cast = membership.caster is some(id) and sent.get(preferences(round), id) == value
+  2 * (preferring(sent, round, value) + Int(is_cast)) > membership.size
+    and can_block(sent, membership, round, value)
+}
+
+spec fn is_divided(sent: Mailbox, membership: Membership, round: Round) -> Bool {
+  can_block(sent, membership, round, :yes) and can_block(sent, membership, round, :no)
+}
+
+// Two majorities would share a node, so this takes a casting vote in an odd cluster.
+pub spec fn may_propose_both(sent: Mailbox, membership: Membership, round: Round) -> Bool {
+  may_propose(sent, membership, round, :yes) and may_propose(sent, membership, round, :no)
+}
+
+pub spec fn never_proposes_both(sent: Mailbox, membership: Membership) -> Bool {
+  every round: Round { not may_propose_both(sent, membership, round) }
 }
 
 // Whether a node that follows the rules could say this, given what has been sent.
@@ -32,9 +48,9 @@ pub spec fn may_say(
 ) -> Bool {
   if step.phase is :propose {
     return if value is :unsure {
-      is_divided(sent, step.round)
+      is_divided(sent, membership, step.round)
     } else {
-      has_majority(sent, step.round, value)
+      may_propose(sent, membership, step.round, value)
     }
   }
 
@@ -44,7 +60,7 @@ pub spec fn may_say(
   }
 
   // It either took up a proposal, or heard a whole quorum with none and tossed.
-  has_majority(sent, step.round - 1, value)
+  may_propose(sent, membership, step.round - 1, value)
     or proposing(sent, step.round - 1, :unsure) >= membership.size - membership.tolerated
 }
 
@@ -68,7 +84,7 @@ pub spec fn deciding_round(node: Node) -> Round {
 // crashes, and has put off deciding only after a divided round.
 pub spec fn node_has_grounds(node: Node, sent: Mailbox) -> Bool {
   node.inbox.is_within(sent)
-    and (deciding_round(node) == 1 or is_divided(sent, deciding_round(node) - 1))
+    and (deciding_round(node) == 1 or is_divided(sent, node.membership, deciding_round(node) - 1))
     and if node.decision is some(decision) {
       decision.round < node.step.round
         and proposing(sent, decision.round, decision.vote) > node.membership.tolerated
@@ -133,6 +149,22 @@ proof fn stays_gone(
   if gone < later { stays_gone(sent, membership, votes, vote, gone, later - 1) }
 }
 
+// A value that's outvoted in every quorum of round 1 is never proposed.
+pub proof fn stays_outvoted(
+  sent: Mailbox,
+  membership: Membership,
+  votes: [Vote],
+  vote: Vote,
+  round: Round,
+) {
+  require messages_have_grounds(sent, membership, votes)
+  claim can_block(sent, membership, 1, vote) or not may_propose(sent, membership, round, vote)
+
+  if round > 1 and not can_block(sent, membership, 1, vote) {
+    stays_gone(sent, membership, votes, vote, 2, round)
+  }
+}
+
 // A value with enough proposals to decide on leaves no quorum that's all unsure. So nobody tosses,
 // and the other value is gone from the next round on.
 proof fn decision_binds(
@@ -143,15 +175,17 @@ proof fn decision_binds(
   later: Round,
 ) {
   require messages_have_grounds(sent, membership, votes)
+  require never_proposes_both(sent, membership)
   require proposing(sent, decision.round, decision.vote) > membership.tolerated
   require decision.round < later
   claim preferring(sent, later, opposite(decision.vote)) == 0
 
   other = opposite(decision.vote)
 
-  // Two majorities would share a node, so nobody can have proposed the other value.
-  prove has_majority(sent, decision.round, decision.vote)
-    and not has_majority(sent, decision.round, other)
+  // Nobody can have proposed the other value.
+  prove may_propose(sent, membership, decision.round, decision.vote)
+    and not may_propose_both(sent, membership, decision.round)
+    and not may_propose(sent, membership, decision.round, other)
 
   // And too few nodes are left to make a quorum that's all unsure.
   messages.counts_each_node_once(sent, proposals(decision.round))
@@ -161,7 +195,7 @@ proof fn decision_binds(
 // A node that has decided leaves any other node only the same value, and one more round to find it.
 pub proof fn follows_decision(sent: Mailbox, votes: [Vote], leader: Node, follower: Node) {
   require messages_have_grounds(sent, leader.membership, votes)
-  require leader.membership == follower.membership
+  require leader.membership == follower.membership, never_proposes_both(sent, leader.membership)
   require node_has_grounds(leader, sent), node_has_grounds(follower, sent)
   claim if leader.decision is some(first) { deciding_round(follower) <= first.round + 1 }
   claim if leader.decision is some(first) and follower.decision is some(second) {
@@ -193,6 +227,7 @@ pub spec fn hears_one_value(node: Node) -> Bool {
 
 pub proof fn never_hears_both(sent: Mailbox, votes: [Vote], node: Node) {
   require messages_have_grounds(sent, node.membership, votes), node_has_grounds(node, sent)
+  require never_proposes_both(sent, node.membership)
   claim hears_one_value(node)
 
   messages.counts_no_more_than(node.inbox, sent, node.step)

@@ -1,6 +1,8 @@
 // Plays one run, in which any script and then the opponent deliver the messages, and the coins
 // settle the rest.
-import ./cluster { Cluster, Delivery, nodes_agree, quorum_survives, unanimity_wins_at_once }
+import ./cluster {
+  Cluster, Delivery, nodes_agree, proposals_agree, quorum_survives, unanimity_wins_at_once,
+}
 import ./coins { Coins }
 import ./messages { NodeId, Step, Vote, next_round }
 import ./moves { Move, MoveLog, is_record_of }
@@ -212,6 +214,7 @@ fn take_step(edit cluster: Cluster, id: NodeId, coin: Vote, edit log: MoveLog) {
       and is_record_of(move, (old cluster).nodes[id], cluster.nodes[id])
   }
 
+  proof proposals_agree(cluster)
   proof safety.never_hears_both(cluster.sent, cluster.votes, cluster.nodes[id])
   log.record(cluster.nodes[id], coin)
   cluster.advance(id, coin)
