@@ -208,7 +208,6 @@ pub proof fn counts_only_votes(mailbox: Mailbox, step: Step, votes: [Vote]) {
   claim mailbox.tally(step).no <= votes.count(vote => vote is :no)
 
   if mailbox.polls.get(step) is some(poll) {
-    prove every id in 0..votes.size { mailbox.get(step, id) == poll.values[id] }
     prove every id in 0..votes.size { poll.values[id] is none or poll.values[id] == votes[id] }
   }
 }

@@ -231,7 +231,6 @@ pub proof fn never_hears_both(sent: Mailbox, votes: [Vote], node: Node) {
   claim hears_one_value(node)
 
   messages.counts_no_more_than(node.inbox, sent, node.step)
-  messages.counts_each_node_once(sent, preferences(node.step.round))
   if node.decision is some(decision) {
     decision_binds(sent, node.membership, votes, decision, node.step.round)
   }
