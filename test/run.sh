@@ -35,6 +35,13 @@ grep ' hears ' out > moves
 "$PROGRAM" "$votes" 1 --rounds 100 --moves --script moves | shared_history | cmp - out
 cat moves | "$PROGRAM" "$votes" 1 --rounds 100 --moves --script /dev/stdin | shared_history | cmp - out
 
+# A casting vote breaks a tie of 100 nodes, which lets an ambush stall them. Those moves repeat too.
+tie="${votes%Y} 1 --casting-vote 1 --rounds 100 --moves"
+"$PROGRAM" $tie --opponent ambush | shared_history > out
+expect_lines 20000 ' hears '
+grep ' hears ' out > moves
+"$PROGRAM" $tie --script moves | shared_history | cmp - out
+
 for unreadable in missing .; do
   code=0
   "$PROGRAM" YYN 1 --script $unreadable > out 2>&1 || code=$?
