@@ -37,6 +37,7 @@ In each round, a node in a cluster of n that tolerates f crashes:
 | `-r`, `--rounds N` | Gives up as undecided after N rounds. The default is 1,000. |
 | `-f`, `--tolerate N` | Sets f. The default is the most that's under half of the nodes. |
 | `-c`, `--crash NODE@ROUND` | Silences a node, counted from 1, from that round on, or from the start if there's no `@ROUND`. Repeat it for up to f nodes. |
+| `--casting-vote NODE` | Counts that node's preference twice, for any node that hears it. Most divided starts of an odd cluster refuse it, as explained below. |
 | `-o`, `--opponent NAME` | Chooses `lockstep`, which is the default, or `ambush`. |
 | `-m`, `--moves` | Shows who heard whom, between each table and its verdict. |
 | `--script FILE` | Plays the file's moves at the start of every run. The opponent then carries on. |
@@ -49,7 +50,7 @@ A move is one node hearing a quorum, and so finishing its current step. `--moves
 
 The letters are what node 2 heard from each node, with `.` for all the rest. A move ends with `proposes`, `decides`, `adopts` or `tosses`, or with `keeps` when a node that has already decided finishes another round.
 
-A script has a line `NODE hears SENDER...` for each move, which applies to the step that the node has reached. Senders may be in any order. Blank lines and anything from `#` on are ignored, so you can paste in a run's printed moves. With the same votes, seed, tolerance, crashes and limit, they repeat that coin's history against either opponent.
+A script has a line `NODE hears SENDER...` for each move, which applies to the step that the node has reached. Senders may be in any order. Blank lines and anything from `#` on are ignored, so you can paste in a run's printed moves. With the same votes, seed, tolerance, crashes, casting vote and limit, they repeat that coin's history against either opponent.
 - Every seed and both kinds of coin play the script, and the coins still come from the seed.
 - A run ends as soon as every node has decided, crashed or played to the limit. Moves left over are skipped, and so is any move in a round past the limit.
 - A node that has decided can still be moved, and nodes may run far ahead. The table goes up to the last round in which any node moved, but the verdict and the comparison count to the last decision.
@@ -100,7 +101,7 @@ Here are the shared coin's moves in `tmp/main YYN 1 --opponent ambush --rounds 2
     3 hears 1 3  # round 2 proposals ?.N -> adopts N
     Undecided at the limit of 2 rounds. Messages: 60 delivered, 36 of them repeated or late.
 
-An ambush needs a starting majority that it can hide, and enough nodes to hold back. It can hold back f nodes, less any that have crashed, and those plus half of the n - f, rounded down, must be a majority. With no crashes, that means an f of at least 1 if n is odd, and at least 2 if it's even. With too few, it plays like `lockstep`. After a tied start, a shared coin decides in round 2 against either opponent.
+An ambush needs a starting majority that it can hide, and enough nodes to hold back. It can hold back f nodes, less any that have crashed, and those plus half of the n - f, rounded down, must be a majority. With no crashes, that means an f of at least 1 if n is odd, and at least 2 if it's even. With too few, it plays like `lockstep`. After a tied start with no casting vote, a shared coin decides in round 2 against either opponent.
 
 **Nobody has to notice a crash.** Try `tmp/main YYNNY 2 --crash 1@2 --crash 5@3`. Once f nodes have crashed, every survivor has to hear all the others. The opponent then has no choices left, and only the coins matter.
 
@@ -134,11 +135,37 @@ Then run `tmp/main YYN 1 --crash 1@2 --script early.txt --moves`. The others nev
     3 hears 2 3  # round 2 proposals .YY -> decides Y
     Decided yes in round 2. Messages: 48 delivered, 28 of them repeated or late.
 
+## Why can't one node break the tie?
+With `--casting-vote NODE`, a node that hears NODE's preference counts it twice in step 2. The count that it takes to propose stays the same. NODE is still one sender in a quorum, and its proposal counts once. Here is `tmp/main YYNN 1 -f 0 --casting-vote 3`, in which everyone hears it.
+
+    Seed 1, private coins
+    round  prefers  proposes  tosses  decides
+        1  YYNN     NNNN      ....    NNNN
+    Decided no in round 1. Messages: 64 delivered, 32 of them repeated or late.
+
+**If it may crash, nobody can wait for it.** So the opponent can hide its vote, like any other majority. In `tmp/main YYNN 1 --casting-vote 1 --moves`, the tie is broken for only one node, which is too few to decide.
+
+    1 hears 1 2 3  # round 1 preferences YYN. -> proposes Y
+    2 hears 2 3 4  # round 1 preferences .YNN -> proposes ?
+    3 hears 2 3 4  # round 1 preferences .YNN -> proposes ?
+    4 hears 2 3 4  # round 1 preferences .YNN -> proposes ?
+
+That proposal even gives the opponent something to set against the coin. A shared coin settles a plain tie in round 2, but here it takes 3 rounds on average. With `YYYNNN 1..1000 -s -o ambush --casting-vote 1`, half of its runs never decide.
+
+**In an odd cluster, it makes ties.** With YNN and `--casting-vote 1`, a node that hears 1 and 2 would propose Y, and one that hears 2 and 3 would propose N. Say that the proposals are YNN. One node hears both Ns and decides no. The other two hear a Y and an N, adopt Y, and decide yes between themselves in round 2.
+
+No two nodes may ever decide differently, so the command refuses any start from which they could, and exits with 2. An even cluster can always have a casting vote. An odd one can if any of these holds:
+- Every quorum holds a majority of the cluster for the same starting vote, as after a unanimous start or with `-f 0`. That value wins in round 1, even if the casting vote gives the other one the count too.
+- A node crashes from the start, which leaves too few votes for both values to reach the count.
+- A node crashes from round 2, and the starting votes don't give both values the count.
+
 ## What's proved, and what's tested
-These are proved of the cluster, for any number of nodes, any coins, up to f crashes, and any way of delaying, reordering or repeating messages. The rules are in src/node.stet, the network is in src/cluster.stet, and the argument for agreement is in src/safety.stet.
+These are proved of the cluster, for any number of nodes, any coins, up to f crashes, any casting vote that isn't refused, and any way of delaying, reordering or repeating messages. The rules are in src/node.stet, the network is in src/cluster.stet, and the argument for agreement is in src/safety.stet.
 - No two nodes ever decide differently, and none takes back a decision.
+- Y and N are never both proposed in one round.
 - Once one node decides, no other gets past the next round without deciding.
 - A node hears only messages that were sent, counts each sender once in a step, and acts on them by the three rules above. It keeps an early message until it has finished that message's step.
+- A casting vote adds one to the count for a proposal, and only for a node that heard it in that step. It adds nothing toward a decision.
 - Under each node's name, the network holds just what that node said, starting with its vote, and never changes it. A crashed node sends nothing.
 - A coin is on show once its node has tossed it, and only then. A coin that isn't tossed leaves no trace in the cluster.
 
@@ -157,8 +184,9 @@ Of the comparison, it's proved that both kinds of coin face the same start, the 
 These are only tested.
 - **What's read and printed.** That covers the command line, a script's words and line numbers, that each seed is played and counted, the mean, and all of the text. For drawn command lines of up to 7 nodes, the histories are read back and checked against the rules, and the comparison against the histories.
 - **That a scripted move hears the very senders that it names,** that printed moves repeat their run, and that asking for them changes nothing. For up to 7 nodes, with drawn scripts and without, every line of a history is compared with a plain model, and its moves are played back against both opponents.
+- **That a casting vote isn't refused needlessly.** For up to 7 nodes, every tolerance and split, and at most one crash, a search of all quorums and tosses finds two different decisions within three rounds from just the starts that are refused. The drawn histories above are checked with a casting vote and without, and their moves each need a full quorum of senders.
 - **That a whole run hides its untossed coins.** The proof stops at the cluster, which is all that the opponent is given besides its strategy. The build refuses any module but the simulation that tosses a coin, and a test checks that seeds which differ only in untossed coins give the same run.
-- **How soon a run decides.** The proofs allow any divided start to end undecided. For up to 9 nodes and every tolerance, and with no script, `lockstep` is compared with an exact model, for every split and for drawn crashes, and `ambush` has to hold off a shared coin at least as long. Both opponents are compared with what theory gives for a few clusters, at the default tolerance and below it.
+- **How soon a run decides.** The proofs allow any divided start to end undecided. For up to 9 nodes and every tolerance, and with no script, `lockstep` is compared with an exact model, for every split and for drawn crashes, and `ambush` has to hold off a shared coin at least as long. Both opponents are compared with what theory gives for a few clusters, at the default tolerance and below it. That exact model has no casting vote. With one, `ambush` still has to last as long as `lockstep`, and for up to 8 nodes, both have to show a majority to just one node whenever some quorums show it and others hide it.
 - **The coins' fairness,** that private coins are independent of each other, and that a seed repeats its run.
 
 A run keeps its whole history, even with `--summary`, at a few hundred bytes a round for a small cluster. So a stalled ambush with a huge `--rounds` goes on until memory runs out. A round's time grows with the square of the nodes: 1,000 rounds take about a second with 101 nodes, and 25 seconds with 501. `--moves` keeps each run's moves until they're printed, and a script is held in memory throughout. For those 1,000 rounds, the moves take about 60 MB with 101 nodes and 1 GB with 501, or 2 GB as a script.
