@@ -164,29 +164,39 @@ These are proved of the cluster, for any number of nodes, any coins, up to f cra
 - No two nodes ever decide differently, and none takes back a decision.
 - Y and N are never both proposed in one round.
 - Once one node decides, no other gets past the next round without deciding.
-- A node hears only messages that were sent, counts each sender once in a step, and acts on them by the three rules above. It keeps an early message until it has finished that message's step.
+- A node hears only messages that were sent, and counts each sender once in a step. A message that comes early is kept for its step.
+- What a node proposes, decides or adopts, and whether it tosses, follows from what it has heard, by the three rules at the top of this page. That it always waits for a whole quorum of n - f is only tested.
 - A casting vote adds one to the count for a proposal, and only for a node that heard it in that step. It adds nothing toward a decision.
 - Under each node's name, the network holds just what that node said, starting with its vote, and never changes it. A crashed node sends nothing.
-- A coin is on show once its node has tossed it, and only then. A coin that isn't tossed leaves no trace in the cluster.
+- A coin can be seen in the cluster once its node has tossed it. One that isn't tossed leaves no trace there.
 
 These are proved of every run, with either opponent and any accepted script, in src/simulation.stet. A script drives the same cluster, so all of the above holds for it too.
 - It ends, so nobody waits for a crashed node. It can't panic, short of running out of memory or counting 2^63 rounds or messages.
 - Each node tosses its own coin for the round that it's in, and a shared coin shows every node the same.
 - A unanimous start ends with that value decided in round 1.
 - If its outcome is decided, every node that hasn't crashed decided that value within the limit. If it's undecided, some node that hasn't crashed played up to the limit without deciding. A node that finishes its last round before a crash counts as crashed, even if that round is the limit.
-- Unless the run ends first, each node takes one step for each of its scripted moves within the limit, before the opponent starts.
 - If moves are asked for, one is recorded for each step taken, with just what that node had heard and what it then did. Otherwise none is kept.
 
-Of a script, it's proved in src/script.stet that once a line's nodes have been read, its move is accepted if it could be made after the earlier ones, and refused if not. That check isn't given the votes, the coins or the limit.
+These are proved of a script, in src/script.stet and src/simulation.stet.
+- A move is accepted if it could be made after the earlier ones, and refused if not, whatever the votes, the coins or the limit.
+- When a script is played, each node takes one step for each of its moves within the limit, unless the run ends first.
 
-Of the comparison, it's proved that both kinds of coin face the same start, the same script and the same opponent, and that an outcome is counted only for its own kind. The counts, and the fewest, most and total rounds, are proved to match the outcomes that were counted.
+These are proved of the comparison, in src/main.stet and src/comparison.stet.
+- Runs with both kinds of coin are given the same start, the same script and the same opponent.
+- A run is counted only for its own kind of coin.
+- The numbers of yes, no and undecided match the runs that were counted. So do the fewest, most and total rounds of those that decided.
 
 These are only tested.
-- **What's read and printed.** That covers the command line, a script's words and line numbers, that each seed is played and counted, the mean, and all of the text. For drawn command lines of up to 7 nodes, the histories are read back and checked against the rules, and the comparison against the histories.
-- **That a scripted move hears the very senders that it names,** that printed moves repeat their run, and that asking for them changes nothing. For up to 7 nodes, with drawn scripts and without, every line of a history is compared with a plain model, and its moves are played back against both opponents.
-- **That a casting vote isn't refused needlessly.** For up to 7 nodes, every tolerance and split, and at most one crash, a search of all quorums and tosses finds two different decisions within three rounds from just the starts that are refused. The drawn histories above are checked with a casting vote and without, and their moves each need a full quorum of senders.
+- **What's read and printed.** That covers the command line, a script's words and line numbers, that each seed is played and counted, the mean, the figures with `>`, and all of the text. For drawn command lines of up to 7 nodes, the histories are read back and checked against the rules, and the comparison against the histories.
+- **That a run uses the script and the opponent that it's given.** That covers playing the script first with either coin, and hearing just the senders that each move names.
+- **That printed moves repeat their run,** and that asking for them changes nothing. For up to 7 nodes, with drawn scripts and without, every line of a history is compared with a plain model, and its moves are played back against both opponents.
+- **That a casting vote isn't refused needlessly.** A search tries every quorum and toss for three rounds, with up to 7 nodes, every tolerance and split, and at most one crash. It finds two different decisions from each start that's refused, and from no other. The drawn histories above are checked with a casting vote and without.
 - **That a whole run hides its untossed coins.** The proof stops at the cluster, which is all that the opponent is given besides its strategy. The build refuses any module but the simulation that tosses a coin, and a test checks that seeds which differ only in untossed coins give the same run.
-- **How soon a run decides.** The proofs allow any divided start to end undecided. For up to 9 nodes and every tolerance, and with no script, `lockstep` is compared with an exact model, for every split and for drawn crashes, and `ambush` has to hold off a shared coin at least as long. Both opponents are compared with what theory gives for a few clusters, at the default tolerance and below it. That exact model has no casting vote. With one, `ambush` still has to last as long as `lockstep`, and for up to 8 nodes, both have to show a majority to just one node whenever some quorums show it and others hide it.
+- **How soon a run decides.** The proofs allow any divided start to end undecided. These tests use no script.
+  - Without a casting vote, `lockstep` matches an exact model for up to 9 nodes, with every tolerance and split, and with drawn crashes.
+  - With one, for up to 8 nodes, both opponents show a majority to just one node whenever they can.
+  - With or without, for up to 9 nodes, `ambush` holds off a shared coin at least as long as `lockstep`.
+  - For a few clusters, both opponents last as long as theory says.
 - **The coins' fairness,** that private coins are independent of each other, and that a seed repeats its run.
 
 A run keeps its whole history, even with `--summary`, at a few hundred bytes a round for a small cluster. So a stalled ambush with a huge `--rounds` goes on until memory runs out. A round's time grows with the square of the nodes: 1,000 rounds take about a second with 101 nodes, and 25 seconds with 501. `--moves` keeps each run's moves until they're printed, and a script is held in memory throughout. For those 1,000 rounds, the moves take about 60 MB with 101 nodes and 1 GB with 501, or 2 GB as a script.
