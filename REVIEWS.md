@@ -17,3 +17,20 @@ For the owner to decide. None of these breaks a stated rule.
 4. **A stalled run's memory keeps growing, even with `--summary`,** as README.md says. `YYN 1 -s -o ambush -r 1000000` takes 280 MB in 2 s, so a limit of a billion would fill a laptop within minutes.
 
 On what's called proved: in a scratch copy, I had the shared coin skip the script and always face `ambush`, and let a node decide before it had heard a whole quorum. All 156 claims still held. The committed code has none of those slips, and README.md now lists those parts as only tested.
+
+## 2027-01-07, at 34b44f6
+**No bug found.** This second review looked where the one above didn't.
+
+What I tried, all on the built program:
+- **The coins.** 9 million private tosses, from seeds -300 to 299, show no bias and no link between nodes, rounds or seeds. The shared coin shows no bias either, and no stretch of 48 tosses repeats in 1,005 stalled runs.
+- **Whether an opponent gives a run away.** I tried 52,000 starts of up to 6 nodes, with every place for the casting vote and for crashes in rounds 1 to 3, and 15,000 drawn ones of 7 to 22 nodes. About 5,900 were refused. In the rest, no run decided while its majority could be hidden, or where stopping the round before's tosses sooner would have kept it divided.
+- **Casting votes with two or three crashes,** which the project's own search leaves out. Of 1,500 drawn starts of 5 or 7 nodes, a three-round search found a disagreement from each of the 616 that were refused, and from no other.
+- **Scripts.** Of 6,000 drawn with occasional mistakes, each bad one was refused at its first bad line with no output, and each good one was accepted. In 11,500 runs, the printed moves were cut at a drawn point, and the same opponent finished the same history.
+- **Arguments.** Negative seed ranges, joined and misspelled options, 24 odd file names, a loop of links, named pipes, and a writer that paused for 12 s in the middle of a line.
+- **Both tickets' promise that nothing else changes.** 3,304 command lines print the same as builds from before each ticket, and five large runs take the same time and memory.
+- Every sample of output in README.md matches the program. Running out of memory exits with 102, and keeps the history that was finished.
+
+For the owner to decide, besides the four above. None of these breaks a stated rule.
+1. **`ambush` understates the harm of a casting vote in YYNN, the ticket's own example.** `YYNN 1..100 -s -o ambush --casting-vote 1 -r 30` decides all 100 shared-coin runs, in 2.8 rounds on average. But an opponent that holds back node 1 left 46 of them undecided. I played it by `--script`, using only coins already tossed. In each round, nodes 2 to 4 hear each other's preferences, and node 2 tosses. Node 1 then finishes its previous round on the value against that coin, and proposes it for nodes 3 and 4 to adopt. That works for as long as you like, if the first coin is N. NOTES.md says that `ambush` doesn't single out that node, but a class could conclude that four nodes can't be stalled.
+2. **Against private coins, `ambush` can be nearly a fifth weaker than `lockstep`,** which NOTES.md calls slightly worse. `YYYYYYYNNNNN 1..1000 -s -f 4 -c 12@2` takes about 182 rounds on average, and about 149 with `-o ambush`.
+3. **A second node after `--crash` is taken as a seed.** `YYNNY 1 -c 1 2` crashes only node 1, and plays seeds 1 and 2. The help says to repeat the option, but with `--summary`, the only sign of the slip is one more run.
