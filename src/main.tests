@@ -653,3 +653,28 @@ test "a casting vote in an odd cluster is refused only if it could break agreeme
     }
   })
 }
+
+test "an ambush stalls four nodes by holding back the casting vote" with scenarios {
+  with_tool(() => {
+    expect output_of("YYNN 1..100 -s -o ambush --casting-vote 1 -r 30")
+      .contains("\nshared coin     100   54   0         46 ")
+  })
+}
+
+test "an ambush counts the casting vote twice, with a low tolerance or a crash too" with scenarios {
+  (start, size, tolerated, caster, yes) =
+    each(("YYNN 43", 4, 1, 1, 1), ("YYYNNN 126 -f 1", 6, 1, 6, 0), ("YYYNNN 182 -c 6", 6, 2, 1, 1))
+  expected = """
+    {size} nodes, of which {tolerated} may crash. Each waits to hear from {size - tolerated}.
+    Node {caster} has the casting vote.
+
+    How the runs ended, and how many rounds they took
+                   runs  yes  no  undecided  fewest   mean  most
+    private coins     1    {yes}   {1 - yes}          0       2    2.0     2
+    shared coin       1    0   0          1     >30  >30.0   >30
+
+    """
+  with_tool(() => {
+    expect output_of("{start} -s -o ambush -r 30 --casting-vote {caster}") == expected
+  })
+}
