@@ -1,7 +1,7 @@
 import random
 import ./cluster { Crashes, could_disagree, is_down }
 import ./coins { Kind, Seed }
-import ./messages { Round, Vote, preferences, proposals }
+import ./messages { Round, Value, Vote, preferences, proposals }
 import ./node { Membership }
 import ./search { proposable, subsets }
 
@@ -330,15 +330,21 @@ fn with_each_caster(start: Cluster) -> List<Cluster> {
     .map(membership => Cluster.new(membership, start.votes, start.round_limit, start.crashes))
 }
 
-// If some quorum would hide a majority and another would show it, just one node proposes.
-fn check_proposals(cluster: Cluster, round: Round) {
+// All that some quorum of the round's preferences would have a node propose.
+fn possible_proposals(cluster: Cluster, round: Round) -> List<Value> {
   alive = alive_in(cluster, round)
   quorums = subsets(alive).filter(group => group.size == cluster.membership.quorum())
   prefers = List.filled_by(cluster.votes.size, id => {
     if cluster.sent.get(preferences(round), id) == :yes { Vote(:yes) } else { Vote(:no) }
   })
 
-  possible = proposable(prefers, quorums, cluster.membership)
+  proposable(prefers, quorums, cluster.membership)
+}
+
+// If some quorum would hide a majority and another would show it, just one node proposes.
+fn check_proposals(cluster: Cluster, round: Round) {
+  alive = alive_in(cluster, round)
+  possible = possible_proposals(cluster, round)
   expected = if not possible.has(:unsure) { alive.size } else if possible.size > 1 { 1 } else { 0 }
   sent = cluster.sent.tally(proposals(round))
   expect sent.yes + sent.no == expected
@@ -385,6 +391,44 @@ test "a broken tie lets an ambush stall a shared coin, unless its first toss mat
   coins = Coins { kind: :shared, seed: each(0..6) }
   is_stalled = run(start, coins, :ambush).outcome is :undecided
   expect is_stalled == (coins.toss(1, 0) != start.votes[caster])
+}
+
+// The sum in README.md, for a cluster whose crashes are all from the start.
+fn has_enough_to_hold_back(start: Cluster) -> Bool {
+  Membership { size, tolerated, caster } = start.membership
+  held = tolerated - start.crashes.size
+  counts_twice = held >= 1 and caster is some(id) and not start.crashes.has(id)
+  2 * (held + Int(counts_twice) + (size - tolerated) / 2) > size
+}
+
+// Draws which nodes vote yes, and which crash from the start.
+fn shuffled_cluster(
+  membership: Membership,
+  yes: Size,
+  crash_count: Size,
+  edit rng: random.Rng,
+) -> Cluster {
+  var votes = List.filled_by(membership.size, id => if id < yes { Vote(:yes) } else { Vote(:no) })
+  rng.shuffle(edit votes)
+  var crashes: Crashes = Map()
+  while crashes.size < crash_count { crashes[rng.below(membership.size)] = 1 }
+  Cluster.new(membership, votes, 16, crashes)
+}
+
+test "with enough nodes to hold back, an ambush stalls every first coin against a hidden value" {
+  size = each(1..=10)
+  tolerated = each(0..=(size - 1) / 2)
+  (crash_count, yes) = (each(0..=tolerated), each(0..=size))
+  var rng = random.new(size * yes)
+  drawn = shuffled_cluster(Membership { size, tolerated }, yes, crash_count, edit rng)
+  for start in with_each_caster(drawn) + [drawn] {
+    if not has_enough_to_hold_back(start) { continue }
+    [value, :unsure] = possible_proposals(start, 1) else continue
+    for _ in 0..6 {
+      coins = Coins { kind: :shared, seed: rng.below(1_000_000) }
+      if coins.toss(1, 0) != value { expect run(start, coins, :ambush).outcome == :undecided }
+    }
+  }
 }
 
 // From round 2 on every survivor hears all the others, so the opponent's last choice is who tosses.
