@@ -21,6 +21,7 @@
 14. Whether a script is accepted never depends on the seeds, the coins or `--rounds`, and nothing is printed for one that's refused.
 15. The casting vote counts only for a node that heard it in that step, and repeating its message adds nothing.
 16. The casting vote never counts twice toward a quorum or a decision. Nobody waits for it, and nobody inherits it.
+17. With no script, any crashes from the start, and enough nodes to hold back by README.md's sum, `ambush` stalls every run whose first shared coin goes against a value that round 1 can both propose and hide.
 
 ## Other rules
 - Time is counted in rounds. A run takes as many as its slowest node needed to decide, even if its table goes further.
@@ -34,7 +35,7 @@
 - A toss depends only on the seed, the round and, for private coins, the node. The opponents use no randomness.
 - `ambush` is aimed at the shared coin, and against private coins it can do slightly worse than `lockstep`.
 - Whether a casting vote is refused depends on the votes, the tolerance and the crashes, and never on the seeds, the opponent, a script or `--rounds`.
-- `ambush` needs as many nodes to hold back with a casting vote as without. It doesn't single out that node to hold back.
+- While `ambush` has enough nodes to hold back, the node with the casting vote moves after any other that's in the same step, even if there would be enough without it.
 - A scripted move's messages are repeated and counted just as an opponent's are. A skipped move is neither printed nor counted.
 - A script's nodes are written in digits alone, and `hears` in lower case. A comment may hold any bytes, a byte-order mark at the start is ignored, and a script with no moves changes nothing.
 - Votes may be in either case. A seed is any 64-bit integer, a range includes both of its ends, and a seed that's given twice is played twice.

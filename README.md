@@ -101,7 +101,7 @@ Here are the shared coin's moves in `tmp/main YYN 1 --opponent ambush --rounds 2
     3 hears 1 3  # round 2 proposals ?.N -> adopts N
     Undecided at the limit of 2 rounds. Messages: 60 delivered, 36 of them repeated or late.
 
-An ambush needs a starting majority that it can hide, and enough nodes to hold back. It can hold back f nodes, less any that have crashed, and those plus half of the n - f, rounded down, must be a majority. With no crashes, that means an f of at least 1 if n is odd, and at least 2 if it's even. With too few, it plays like `lockstep`. After a tied start with no casting vote, a shared coin decides in round 2 against either opponent.
+An ambush needs a starting majority that it can hide, and enough nodes to hold back. It can hold back f nodes, less any that have crashed, and those plus half of the n - f, rounded down, must be a majority. In that sum, the node with the casting vote counts twice, if it hasn't crashed and at least one node can be held back. With no crashes, that means an f of at least 1, or at least 2 if n is even and there's no casting vote. With too few, it plays like `lockstep`. After a tied start with no casting vote, a shared coin decides in round 2 against either opponent.
 
 **Nobody has to notice a crash.** Try `tmp/main YYNNY 2 --crash 1@2 --crash 5@3`. Once f nodes have crashed, every survivor has to hear all the others. The opponent then has no choices left, and only the coins matter.
 
@@ -150,7 +150,7 @@ With `--casting-vote NODE`, a node that hears NODE's preference counts it twice 
     3 hears 2 3 4  # round 1 preferences .YNN -> proposes ?
     4 hears 2 3 4  # round 1 preferences .YNN -> proposes ?
 
-That proposal even gives the opponent something to set against the coin. A shared coin settles a plain tie in round 2, but here it takes 3 rounds on average. With `YYYNNN 1..1000 -s -o ambush --casting-vote 1`, half of its runs never decide.
+That proposal even gives the opponent something to set against the coin. A shared coin settles a plain tie in round 2, but here it takes 3 rounds on average. An ambush does more harm, by holding back the node that counts twice. With `YYNN 1..100 -s -o ambush --casting-vote 1 -r 30`, 54 of the shared coin's runs decide yes. The other 46, whose first coin is N, never decide.
 
 **In an odd cluster, it makes ties.** With YNN and `--casting-vote 1`, a node that hears 1 and 2 would propose Y, and one that hears 2 and 3 would propose N. Say that the proposals are YNN. One node hears both Ns and decides no. The other two hear a Y and an N, adopt Y, and decide yes between themselves in round 2.
 
@@ -196,6 +196,7 @@ These are only tested.
   - Without a casting vote, `lockstep` matches an exact model for up to 9 nodes, with every tolerance and split, and with drawn crashes.
   - With one, for up to 8 nodes, both opponents show a majority to just one node whenever they can.
   - With or without, for up to 9 nodes, `ambush` holds off a shared coin at least as long as `lockstep`.
+  - With enough nodes to hold back, `ambush` stalls a shared coin whose first toss goes against a value that round 1 can both propose and hide. That's tried for 16 rounds, with up to 10 nodes, and every tolerance, split, number of crashes from the start and place for a casting vote.
   - For a few clusters, both opponents last as long as theory says.
 - **The coins' fairness,** that private coins are independent of each other, and that a seed repeats its run.
 

@@ -98,12 +98,13 @@ fn next_move(cluster: Cluster, strategy: Strategy) -> Move {
   proved require has_running_node(cluster)
   claim can_serve(cluster, result.receiver)
 
-  receiver = furthest_behind(cluster)
-  step = cluster.nodes[receiver].step
+  behind = furthest_behind(cluster)
+  step = cluster.nodes[behind].step
   proof quorum_has_sent(cluster, step)
   round = step.next().round
   played = if has_nodes_for_ambush(cluster, round) { strategy } else { :lockstep }
   if played is :ambush and draw_out_coin(cluster, round) is some(move) { return move }
+  receiver = if played is :ambush { hold_back_caster(cluster, behind) } else { behind }
   wanted = match step.phase {
     :prefer => preferences_to_show(cluster, step.round)
     :propose => Wanted { most: proposals_to_show(cluster, receiver, step.round, played) }
@@ -114,9 +115,22 @@ fn next_move(cluster: Cluster, strategy: Strategy) -> Move {
 
 // Whether the nodes that a quorum leaves over in this round can make a majority of either half of
 // it. If they can't, an even split may leave nobody able to propose, and a shared coin then unites
-// them.
+// them. A caster that's up is the first to be left over, and counts twice.
 fn has_nodes_for_ambush(cluster: Cluster, round: Round) -> Bool {
-  cluster.membership.quorum() / 2 + left_over(cluster, round) >= cluster.membership.majority()
+  held = left_over(cluster, round)
+  holds_caster = held > 0 and is_caster_up(cluster, round)
+  cluster.membership.quorum() / 2 + held + Int(holds_caster) >= cluster.membership.majority()
+}
+
+// Returns the node to serve in this one's turn. The caster gives way to any other in its step, so
+// that it's still free to take either side once the next coin has been tossed.
+fn hold_back_caster(cluster: Cluster, id: NodeId) -> NodeId {
+  if id != cluster.membership.caster { return id }
+  step = cluster.nodes[id].step
+  other = cluster.nodes.find_where(
+    node => node.id != id and node.step == step and cluster.is_running(node.id)
+  )
+  other else id
 }
 
 // How many of the nodes that are up in this round a quorum can do without.
@@ -136,8 +150,8 @@ fn draw_out_coin(cluster: Cluster, round: Round) -> Move? {
     (proposals(round), Wanted { most: Tally { unsure: quorum } })
   }
 
-  receiver = try cluster.nodes.find_where(node => node.step == step and cluster.is_running(node.id))
-  Move { receiver, wanted }
+  first = try cluster.nodes.find_where(node => node.step == step and cluster.is_running(node.id))
+  Move { receiver: hold_back_caster(cluster, first), wanted }
 }
 
 fn can_hide_majority(cluster: Cluster, round: Round) -> Bool {
@@ -257,9 +271,11 @@ fn should_adopt(
 }
 
 fn must_hear_caster(cluster: Cluster, round: Round) -> Bool {
-  cluster.membership.caster is some(id)
-    and not is_down(cluster.crashes, id, round)
-    and left_over(cluster, round) == 0
+  is_caster_up(cluster, round) and left_over(cluster, round) == 0
+}
+
+fn is_caster_up(cluster: Cluster, round: Round) -> Bool {
+  cluster.membership.caster is some(id) and not is_down(cluster.crashes, id, round)
 }
 
 fn proposed(cluster: Cluster, round: Round) -> Vote? {
