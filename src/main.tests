@@ -408,6 +408,25 @@ test "a script's first bad line is reported, even if its move would be skipped" 
   })
 }
 
+test "a bare CR ends a line, and any comment on it" with scenarios {
+  history = """
+    round  prefers  proposes  tosses  decides
+        1  YYN      YYY       ...     YYY
+    Decided yes in round 1. Messages: 24 delivered, 12 of them repeated or late.
+    """
+  with_tool(() => {
+    expect run_script("YYN 1", "# demo\r1 hears 1 2\r2 hears 1 2\r3 hears 1 2\r")
+      == untossed_result(history, 1)
+  })
+}
+
+test "a refusal counts lines that end in LF, CRLF and a bare CR alike" with scenarios {
+  with_tool(() => {
+    expect run_script("YYN 1", "# demo\r1 hears 1 2\r\n\r2 hears 1 2\n# next\r3 hears 3 3\r\n")
+      == bad_line("line 6: node 3 is named twice as a sender")
+  })
+}
+
 test "a script that can't be read is refused" with scenarios {
   with_tool(() => {
     expect run_command("YYN 1 --script missing.txt") == CommandResult {
