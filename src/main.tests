@@ -1,4 +1,5 @@
 // These tests run the real main on a simulated machine.
+import random
 import server/scenarios { CommandResult, run_command, write_file }
 import ./model { check_moves, draw_script }
 import ./readback { Setup, check_figures, check_history, check_traffic }
@@ -474,6 +475,60 @@ fn check_replay(setup: Setup, strategy: Strategy, seed: Int, script_seed: Int) {
           expect replayed.stdout.split_text("\n\n").get(1 + row) == history
         }
       }
+    }
+  })
+}
+
+const line_endings: List<Str> = ["\n", "\r\n", "\r"]
+
+fn with_mixed_endings(lines: [Text], edit rng: random.Rng) -> Text {
+  var text = ""
+  for line in lines {
+    text.add(line)
+
+    // An LF just after a bare CR would make one CRLF, and not end another line.
+    choices = if text.ends_with("\r") { line_endings[1..] } else { line_endings[..] }
+    text.add(choices[rng.below(choices.size)])
+  }
+
+  text
+}
+
+test "any script plays the same moves, or is refused at the same line, however its lines end" (
+  votes: readback.Votes,
+  has_bad_line: Bool,
+  seed: Int,
+) with scenarios {
+  setup = Setup.draw(votes, seed)
+  script = draw_script(setup, seed)
+  var rng = random.new(seed), lines = List<Text>()
+  for move in script {
+    while rng.chance(0.3) {
+      lines.push(if rng.chance(0.5) { "" } else { "# a comment" })
+    }
+
+    lines.push(move.text() + if rng.chance(0.3) { " # why" } else { "" })
+  }
+
+  bad_at = rng.between(0, lines.size)
+  if has_bad_line { lines.insert(bad_at, "0 hears 1") }
+
+  command = "-m {arguments_for(setup)} 1"
+  mixed = with_mixed_endings(lines, edit rng)
+  with_tool(() => {
+    finished = run_script(command, mixed)
+    if has_bad_line {
+      expect finished
+        == bad_line("line {bad_at + 1}: there's no node 0 in a cluster of {votes.size}")
+    } else {
+      expect finished.exit_code == 0
+      history = finished.stdout.split_text("\n\n").list()[1]
+      check_moves(history, setup, Coins { kind: :private, seed: 1 }, script)
+    }
+
+    for ending in line_endings {
+      expect run_script(command, lines.join(ending)) == finished
+      expect run_script(command, "\u{feff}{lines.join(ending)}{ending}") == finished
     }
   })
 }
