@@ -51,6 +51,7 @@ A move is one node hearing a quorum, and so finishing its current step. `--moves
 The letters are what node 2 heard from each node, with `.` for all the rest. A move ends with `proposes`, `decides`, `adopts` or `tosses`, or with `keeps` when a node that has already decided finishes another round.
 
 A script has a line `NODE hears SENDER...` for each move, which applies to the step that the node has reached. Senders may be in any order. Blank lines and anything from `#` on are ignored, so you can paste in a run's printed moves. With the same votes, seed, tolerance, crashes, casting vote and limit, they repeat that coin's history against either opponent.
+- LF, CRLF and a bare CR each end one line, and any comment on it. A file may mix them.
 - Every seed and both kinds of coin play the script, and the coins still come from the seed.
 - A run ends as soon as every node has decided, crashed or played to the limit. Moves left over are skipped, and so is any move in a round past the limit.
 - A node that has decided can still be moved, and nodes may run far ahead. The table goes up to the last round in which any node moved, but the verdict and the comparison count to the last decision.
@@ -187,7 +188,7 @@ These are proved of the comparison, in src/main.stet and src/comparison.stet.
 - The numbers of yes, no and undecided match the runs that were counted. So do the fewest, most and total rounds of those that decided.
 
 These are only tested.
-- **What's read and printed.** That covers the command line, a script's words and line numbers, that each seed is played and counted, the mean, the figures with `>`, and all of the text. For drawn command lines of up to 7 nodes, the histories are read back and checked against the rules, and the comparison against the histories.
+- **What's read and printed.** That covers the command line, a script's words, line endings and line numbers, that each seed is played and counted, the mean, the figures with `>`, and all of the text. For drawn command lines of up to 7 nodes, the histories are read back and checked against the rules, and the comparison against the histories.
 - **That a run uses the script and the opponent that it's given.** That covers playing the script first with either coin, and hearing just the senders that each move names.
 - **That printed moves repeat their run,** and that asking for them changes nothing. For up to 7 nodes, with drawn scripts and without, every line of a history is compared with a plain model, and its moves are played back against both opponents.
 - **That a casting vote isn't refused needlessly.** A search tries every quorum and toss for three rounds, with up to 7 nodes, every tolerance and split, and at most one crash. It finds two different decisions from each start that's refused, and from no other. The drawn histories above are checked with a casting vote and without.

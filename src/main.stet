@@ -99,9 +99,12 @@ fn read_script(file: cli.File?, start: Cluster) -> Script {
 
   var script = Script.new(start.membership, start.crashes), number = 0
   if file is some(named) {
-    io.reader(named.path()).each_line(line => {
-      number += 1
-      script.add_line(line) catch problem { fail BadLine { number, problem } }
+    io.reader(named.path()).each_line(lines => {
+      // The reader has split at LF and CRLF, so any CR that's left is bare, and ends a line too.
+      for line in lines.split('\r') {
+        number += 1
+        script.add_line(line) catch problem { fail BadLine { number, problem } }
+      }
     })
   }
 
