@@ -253,10 +253,10 @@ fn run_script(command: Str, script: [u8]) -> CommandResult {
   run_command("--script script.txt {command}")
 }
 
-// The result of playing seed 1 on three nodes, if it decides yes with no toss.
-fn untossed_result(history: Str, rounds: Round) -> CommandResult {
+// The result of playing seed 1 on an odd number of nodes, if it decides yes with no toss.
+fn untossed_result(history: Str, rounds: Round, size: Size = 3) -> CommandResult {
   stdout = """
-    3 nodes, of which 1 may crash. Each waits to hear from 2.
+    {size} nodes, of which {size / 2} may crash. Each waits to hear from {size / 2 + 1}.
     Each letter is one node: Y yes, N no, ? saw no majority, . nothing, x crashed.
 
     Seed 1, private coins
@@ -347,10 +347,62 @@ test "a move past the limit is skipped, and a crash just after the limit counts"
     2 hears 1 2  # round 1 proposals YY. -> decides Y
     3 hears 2 3  # round 1 preferences .YN -> proposes ?
     3 hears 2 3  # round 1 proposals .Y? -> adopts Y
+    Node 3 crashed after round 1, without deciding.
     Decided yes in round 1. Messages: 24 delivered, 12 of them repeated or late.
     """
   with_tool(() => {
     expect run_script("YYN 1 -r 1 -c 3@2 -m", script) == untossed_result(history, 1)
+  })
+}
+
+// Only node 3 ends the round without deciding, if the nodes began it with YYN.
+const round_that_leaves_node_3 = "1 hears 1 2\n2 hears 1 2\n3 hears 2 3\n".repeat(2)
+
+test "a decided history tells of an undecided node whose crash is past the table" with scenarios {
+  history = """
+    round  prefers  proposes  tosses  decides
+        1  YYN      YY?       ...     YY.
+    Node 3 crashed after round 1, without deciding.
+    Decided yes in round 1. Messages: 24 delivered, 12 of them repeated or late.
+    """
+  with_tool(() => {
+    expect run_script("YYN 1 -c 3@2", round_that_leaves_node_3) == untossed_result(history, 1)
+  })
+}
+
+test "crashes past the table go in rising order, between the moves and the verdict" with scenarios {
+  script = "1 hears 1 2 3\n2 hears 1 2 3\n3 hears 1 2 3\n4 hears 3 4 5\n5 hears 3 4 5\n".repeat(2)
+  history = """
+    round  prefers  proposes  tosses  decides
+        1  YYYNN    YYY??     .....   YYY..
+    1 hears 1 2 3  # round 1 preferences YYY.. -> proposes Y
+    2 hears 1 2 3  # round 1 preferences YYY.. -> proposes Y
+    3 hears 1 2 3  # round 1 preferences YYY.. -> proposes Y
+    4 hears 3 4 5  # round 1 preferences ..YNN -> proposes ?
+    5 hears 3 4 5  # round 1 preferences ..YNN -> proposes ?
+    1 hears 1 2 3  # round 1 proposals YYY.. -> decides Y
+    2 hears 1 2 3  # round 1 proposals YYY.. -> decides Y
+    3 hears 1 2 3  # round 1 proposals YYY.. -> decides Y
+    4 hears 3 4 5  # round 1 proposals ..Y?? -> adopts Y
+    5 hears 3 4 5  # round 1 proposals ..Y?? -> adopts Y
+    Node 4 crashed after round 1, without deciding.
+    Node 5 crashed after round 1, without deciding.
+    Decided yes in round 1. Messages: 60 delivered, 30 of them repeated or late.
+    """
+  with_tool(() => {
+    expect run_script("YYYNN 1 -c 5@2 -c 4@2 -m", script) == untossed_result(history, 1, size: 5)
+  })
+}
+
+test "no line tells of a crash if the table has that node's x or its decision" with scenarios {
+  script = "1 hears 1 2 3\n2 hears 1 2 3\n3 hears 1 2 3\n4 hears 1 2 3\n"
+  history = """
+    round  prefers  proposes  tosses  decides
+        1  YYYNx    YYYYx     ....x   YYYYx
+    Decided yes in round 1. Messages: 48 delivered, 24 of them repeated or late.
+    """
+  with_tool(() => {
+    expect run_script("YYYNN 1 -c 5 -c 4@2", script) == untossed_result(history, 1, size: 5)
   })
 }
 
