@@ -2,7 +2,7 @@ import random
 import ./cluster { Crashes, Delivery }
 import ./coins { Kind }
 import ./messages { Vote }
-import ./model { check_moves, draw_script }
+import ./model { Line, check_moves, draw_script, read_line }
 import ./node { Membership }
 import ./opponent { Strategy }
 import ./readback { Setup, Votes, check_history }
@@ -64,21 +64,57 @@ test "a decision still shows after its node has crashed" {
     .contains("x..     xYY\nDecided yes in round 2.")
 }
 
+fn draw_votes(size: Size, edit rng: random.Rng) -> List<Vote> {
+  List.filled_by(size, _ => if rng.chance(0.6) { Vote(:yes) } else { Vote(:no) })
+}
+
+// Plays a script, and checks its history against the model.
+fn checked_run(setup: Setup, coins: Coins, strategy: Strategy, lines: [Line]) -> Run {
+  var script = Script.new(setup.membership(), setup.crashes)
+  for line in lines { script.add_line(line.text()) }
+
+  start = Cluster.new(setup.membership(), setup.votes, setup.limit, setup.crashes)
+  run = simulation.run(start, coins, strategy, script.moves, records_moves: true)
+  check_moves(text_of(run, coins), setup, coins, lines)
+  run
+}
+
 // These need no simulated machine, so they can try many more scripts than src/main.tests does.
 test "drawn scripts give the model's history, at every size" {
   (size, kind, strategy) = (each(1..=7), each(Kind.all), each(Strategy.all))
   var rng = random.new(size)
   for seed in 0..60 {
-    votes = List.filled_by(size, _ => if rng.chance(0.6) { Vote(:yes) } else { Vote(:no) })
-    for setup in Setup.draw(votes, seed).without_and_with_caster(seed) {
-      lines = draw_script(setup, seed)
-      var script = Script.new(setup.membership(), setup.crashes)
-      for line in lines { script.add_line(line.text()) }
-
-      start = Cluster.new(setup.membership(), votes, setup.limit, setup.crashes)
-      coins = Coins { kind, seed }
-      run = simulation.run(start, coins, strategy, script.moves, records_moves: true)
-      check_moves(text_of(run, coins), setup, coins, lines)
+    for setup in Setup.draw(draw_votes(size, edit rng), seed).without_and_with_caster(seed) {
+      _ = checked_run(setup, Coins { kind, seed }, strategy, draw_script(setup, seed))
     }
   }
+}
+
+// Drawn crashes seldom fall just after a round that only some nodes decide in. So this finds such a
+// round first, and then plays up to it again with crashes among the rest.
+test "a decided history shows what became of each node that missed the first decision" {
+  size = each(3..=7)
+  var rng = random.new(size), explained = 0
+  for seed in 0..300 {
+    votes = draw_votes(size, edit rng)
+    intact = Setup { votes, tolerated: (size - 1) / 2, limit: 4, crashes: Map() }
+    coins = Coins { kind: :private, seed }
+    run = checked_run(intact, coins, :lockstep, draw_script(intact, seed))
+    round = run.cluster.nodes.filter_map(node => node.decision?.round).min() else continue
+    lines =
+      run.moves.filter(move => move.step.round <= round).map(move => read_line(move_line(move)))
+
+    var late = run.cluster.nodes.filter(node => node.decision?.round != round).map(node => node.id)
+    rng.shuffle(edit late)
+    var crashes: Crashes = Map()
+    for id in late.first_items(intact.tolerated) {
+      crashes[id] = round + 1
+      for limit in round..=round + 1 {
+        replayed = checked_run(Setup { ..intact, limit, crashes }, coins, :lockstep, lines)
+        if text_of(replayed, coins).contains(" crashed ") { explained += 1 }
+      }
+    }
+  }
+
+  expect explained > 0
 }

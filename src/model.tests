@@ -3,7 +3,7 @@
 import random
 import ./coins { Coins }
 import ./messages { NodeId, Round }
-import ./readback { Setup }
+import ./readback { Setup, check_fates }
 
 pub data Line { receiver: NodeId, senders: List<NodeId> }
 
@@ -11,7 +11,7 @@ pub fn Line.text(self) -> Text {
   "{@receiver + 1} hears {@senders.map(sender => "{sender + 1}").join(" ")}"
 }
 
-fn read_line(text: Str) -> Line {
+pub fn read_line(text: Str) -> Line {
   ids = text.cut('#').0.words().filter_map(word => word.to_int()).map(number => Size(number - 1))
   Line { receiver: ids[0], senders: ids[1..] }
 }
@@ -126,9 +126,25 @@ fn Model.row(self, round: Round) -> Text {
   "{round} {columns.join(" ")}"
 }
 
+fn Model.is_undecided(self) -> Bool {
+  any id in 0..@said.size { not @decided.has(id) and not @has_crashed(id) }
+}
+
+// A decided run has a line for each node with neither a decision nor an x in the table.
+fn Model.crash_lines(self) -> List<Text> {
+  if @is_undecided() { return [] }
+  var lines = List<Text>()
+  for id in 0..@said.size {
+    if @decided.has(id) or @setup.is_silent(id, @last_round) { continue }
+    lines.push("Node {id + 1} crashed after round {@step(id) / 2}, without deciding.")
+  }
+
+  lines
+}
+
 fn Model.verdict(self) -> Text {
   traffic = "Messages: {(@kept + @ignored).with_commas()} delivered, {@ignored.with_commas()} of them repeated or late."
-  if any id in 0..@said.size { not @decided.has(id) and not @has_crashed(id) } {
+  if @is_undecided() {
     return "Undecided at the limit of {@setup.limit.with_noun("round")}. {traffic}"
   }
 
@@ -138,9 +154,11 @@ fn Model.verdict(self) -> Text {
 
 // Checks every line of a history that has its moves. Only the opponent's choices are taken from it.
 pub fn check_moves(history: Str, setup: Setup, coins: Coins, script: [Line]) {
+  check_fates(history)
   lines = history.lines()
   first_move = lines.find_where(line => line.contains(" hears ")) else panic("no moves")
-  printed = lines[first_move..lines.size - 1]
+  after_moves = first_move + lines.count(line => line.contains(" hears "))
+  printed = lines[first_move..after_moves]
 
   var model = Model { setup, coins, said: setup.votes.map(vote => List.filled(1, vote.letter)) }
   var expected = List<Text>()
@@ -156,5 +174,5 @@ pub fn check_moves(history: Str, setup: Setup, coins: Coins, script: [Line]) {
 
   expect lines[2..first_move].map(row => row.words().list().join(" "))
     == List.filled_by(model.last_round, index => model.row(index + 1))
-  expect lines[lines.size - 1] == model.verdict()
+  expect lines[after_moves..].join("\n") == (model.crash_lines() + [model.verdict()]).join("\n")
 }

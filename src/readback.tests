@@ -129,6 +129,17 @@ pub fn check_history(text: Str, setup: Setup, coins: Coins) {
   }
 }
 
+// A reader can see what became of every node in a decided run, without knowing the command line.
+pub fn check_fates(text: Str) {
+  if not text.contains("\nDecided ") { return }
+
+  // Every line below the table has more words than a row.
+  rows = read_rows(text.lines()[2..].filter(line => line.words().count() == 5))
+  for id in 0..rows[0].decides.size {
+    expect rows.any(row => row.decides[id] != '.') or text.contains("\nNode {id + 1} crashed ")
+  }
+}
+
 // In each step a node keeps one message from each of a quorum. Each of those comes twice, and after
 // round 1 its sender's message from the round before comes too.
 pub fn check_traffic(text: Str, setup: Setup) {
