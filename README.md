@@ -106,6 +106,10 @@ An ambush needs a starting majority that it can hide, and enough nodes to hold b
 
 **Nobody has to notice a crash.** Try `tmp/main YYNNY 2 --crash 1@2 --crash 5@3`. Once f nodes have crashed, every survivor has to hear all the others. The opponent then has no choices left, and only the coins matter.
 
+A decided run's history shows a decision or a crash for every node. If a script ends the table before an undecided node's first `x`, a line just before the verdict says what became of it.
+
+    Node 3 crashed after round 1, without deciding.
+
 **One node's decision binds the rest, even if it then crashes.** Both opponents put off every decision, so this takes a script. Save it as early.txt.
 
     # Nodes 1 and 2 see the majority, and node 3 doesn't.
@@ -189,6 +193,7 @@ These are proved of the comparison, in src/main.stet and src/comparison.stet.
 
 These are only tested.
 - **What's read and printed.** That covers the command line, a script's words, line endings and line numbers, that each seed is played and counted, the mean, the figures with `>`, and all of the text. For drawn command lines of up to 7 nodes, the histories are read back and checked against the rules, and the comparison against the histories.
+- **That a decided history shows a decision or a crash for every node.** That's read back from drawn histories of up to 7 nodes, including ones with crashes just after the first decision.
 - **That a run uses the script and the opponent that it's given.** That covers playing the script first with either coin, and hearing just the senders that each move names.
 - **That printed moves repeat their run,** and that asking for them changes nothing. For up to 7 nodes, with drawn scripts and without, every line of a history is compared with a plain model, and its moves are played back against both opponents.
 - **That a casting vote isn't refused needlessly.** A search tries every quorum and toss for three rounds, with up to 7 nodes, every tolerance and split, and at most one crash. It finds two different decisions from each start that's refused, and from no other. The drawn histories above are checked with a casting vote and without.

@@ -21,6 +21,7 @@ pub fn write<E>(run: Run, coins: Coins, print: fn(Str) fails E) {
   print("Seed {coins.seed}, {coins.kind.title}\n")
   print(rounds_table(run.cluster))
   for move in run.moves { print(move_line(move)) }
+  if run.outcome is :decided(_) { print(crashes_past_table(run.cluster)) }
   print("{verdict(run)}\n")
 }
 
@@ -74,6 +75,19 @@ fn move_line(move: Move) -> Text {
   }
 
   "{move.receiver + 1} hears{senders}  # {move.step.title()} {heard} -> {move.ending.name} {move.value.letter}\n"
+}
+
+// In a decided run, a node with no decision has crashed, but the table may stop before its first x.
+fn crashes_past_table(cluster: Cluster) -> Text {
+  last_row = last_round_moved(cluster)
+  var text = ""
+  for id, node in cluster.nodes {
+    if node.decision is none and cluster.crashes.get(id) is some(round) and round > last_row {
+      text.add("Node {id + 1} crashed after round {round - 1}, without deciding.\n")
+    }
+  }
+
+  text
 }
 
 fn verdict(run: Run) -> Text {

@@ -90,6 +90,10 @@ test "drawn scripts give the model's history, at every size" {
   }
 }
 
+fn moves_up_to(run: Run, round: Round) -> List<Line> {
+  run.moves.filter(move => move.step.round <= round).map(move => read_line(move_line(move)))
+}
+
 // Drawn crashes seldom fall just after a round that only some nodes decide in. So this finds such a
 // round first, and then plays up to it again with crashes among the rest.
 test "a decided history shows what became of each node that missed the first decision" {
@@ -101,8 +105,7 @@ test "a decided history shows what became of each node that missed the first dec
     coins = Coins { kind: :private, seed }
     run = checked_run(intact, coins, :lockstep, draw_script(intact, seed))
     round = run.cluster.nodes.filter_map(node => node.decision?.round).min() else continue
-    lines =
-      run.moves.filter(move => move.step.round <= round).map(move => read_line(move_line(move)))
+    lines = moves_up_to(run, round)
 
     var late = run.cluster.nodes.filter(node => node.decision?.round != round).map(node => node.id)
     rng.shuffle(edit late)
@@ -117,4 +120,17 @@ test "a decided history shows what became of each node that missed the first dec
   }
 
   expect explained > 0
+}
+
+test "a crash's round has no commas, like the verdict's" {
+  setup = Setup { votes: [:yes, :yes, :no], tolerated: 1, limit: 1000, crashes: Map() }
+  coins = Coins { kind: :shared, seed: 1 }
+
+  // The ambush brings the nodes to round 1000 with NYY.
+  stalled = moves_up_to(checked_run(setup, coins, :ambush, []), 999)
+  last_round = "1 hears 1 2\n2 hears 2 3\n3 hears 2 3\n".repeat(2)
+  lines = stalled + last_round.lines().map(line => read_line(line))
+  run = checked_run(Setup { ..setup, crashes: Map.of_pairs([(0, 1001)]) }, coins, :ambush, lines)
+  expect text_of(run, coins)
+    .contains("\nNode 1 crashed after round 1000, without deciding.\nDecided yes in round 1000.")
 }

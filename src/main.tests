@@ -370,6 +370,14 @@ test "a decided history tells of an undecided node whose crash is past the table
   })
 }
 
+test "--summary and an undecided history leave out a crash past the table" with scenarios {
+  with_tool(() => {
+    summary = run_script("YYN 1 -c 3@2 -s", round_that_leaves_node_3)
+    expect summary.stdout == output_of("YYY 1 -s")
+    expect output_of("YYN 1 -c 3@2 -r 1").count("...\nUndecided at the limit of 1 round.") == 2
+  })
+}
+
 test "crashes past the table go in rising order, between the moves and the verdict" with scenarios {
   script = "1 hears 1 2 3\n2 hears 1 2 3\n3 hears 1 2 3\n4 hears 3 4 5\n5 hears 3 4 5\n".repeat(2)
   history = """

@@ -35,6 +35,13 @@ grep ' hears ' out > moves
 "$PROGRAM" "$votes" 1 --rounds 100 --moves --script moves | shared_history | cmp - out
 cat moves | "$PROGRAM" "$votes" 1 --rounds 100 --moves --script /dev/stdin | shared_history | cmp - out
 
+# They do so with the other line endings too.
+tr '\n' '\r' < moves > cr
+awk '{ printf "%s\r\n", $0 }' moves > crlf
+for file in cr crlf; do
+  "$PROGRAM" "$votes" 1 --rounds 100 --moves --script $file | shared_history | cmp - out
+done
+
 # A casting vote breaks a tie of 100 nodes, which lets an ambush stall them. Those moves repeat too.
 tie="${votes%Y} 1 --casting-vote 1 --rounds 100 --moves"
 "$PROGRAM" $tie --opponent ambush | shared_history > out
