@@ -1,9 +1,5 @@
 # Notes
 
-## Open questions
-- **What should `--casting-vote` do where it would break agreement?** In an odd cluster, both values can reach the count to propose. With `YNN --casting-vote 1`, hearing 1 and 2 proposes Y, and hearing 2 and 3 proposes N. Nodes could then decide differently, so rule 1 wins, and such a start is a wrong command line. README.md says just which starts those are. The alternative is to ignore the casting vote there, since a higher count would break rule 3.
-- **Which value does a node propose if both reach the count?** That only happens in an odd cluster with `-f 0`, as in `YNN -f 0 --casting-vote 1`. It proposes the one that more nodes prefer, here N, so a casting vote never overturns a majority of the cluster.
-
 ## Rules that must always hold
 1. No two nodes ever decide differently, whatever the coins show, however messages are delayed or repeated, and whatever a script says.
 2. A node never takes back a decision.
@@ -35,7 +31,8 @@
 - A crash falls between rounds. What the node sent before then can still be delivered, and a decision that it made still counts.
 - A node's cells show `x` from its crash round on, even if the run ends before it gets there.
 - A toss depends only on the seed, the round and, for private coins, the node. The opponents use no randomness.
-- `ambush` is aimed at the shared coin, and against private coins it can do slightly worse than `lockstep`.
+- `ambush` is aimed at the shared coin, and against private coins it can do markedly worse than `lockstep`. With `YYYYYYYNNNNN 1..1000 -s -f 4 -c 12@2`, it lasts about 149 rounds against 182.
+- If both values reach the count to propose, as in `YNN -f 0 --casting-vote 1`, the one that more nodes prefer wins.
 - Whether a casting vote is refused depends on the votes, the tolerance and the crashes, and never on the seeds, the opponent, a script or `--rounds`.
 - While `ambush` has enough nodes to hold back, the node with the casting vote moves after any other that's in the same step, even if there would be enough without it.
 - A scripted move's messages are repeated and counted just as an opponent's are. A skipped move is neither printed nor counted.
