@@ -17,7 +17,7 @@
 14. Whether a script is accepted never depends on the seeds, the coins or `--rounds`, and nothing is printed for one that's refused.
 15. The casting vote counts only for a node that heard it in that step, and repeating its message adds nothing.
 16. The casting vote never counts twice toward a quorum or a decision. Nobody waits for it, and nobody inherits it.
-17. With no script, any crashes from the start, and enough nodes to hold back by README.md's sum, `ambush` stalls every run whose first shared coin goes against a value that round 1 can both propose and hide.
+17. With no script, no crash after the start, and enough nodes to hold back by README.md's sum, `ambush` stalls every run whose first shared coin goes against a value that round 1 can both propose and hide.
 18. A script gives the same output, or the same refusal, whether its lines end in LF, CRLF or a bare CR.
 19. A decided run's history shows a decision or a crash for every node.
 

@@ -208,4 +208,4 @@ These are only tested.
   - For a few clusters, both opponents last as long as theory says.
 - **The coins' fairness,** that private coins are independent of each other, and that a seed repeats its run.
 
-A run keeps its whole history, even with `--summary`, at a few hundred bytes a round for a small cluster. So a stalled ambush with a huge `--rounds` goes on until memory runs out. A round's time grows with the square of the nodes: 1,000 rounds take about a second with 101 nodes, and 25 seconds with 501. `--moves` keeps each run's moves until they're printed, and a script is held in memory throughout. For those 1,000 rounds, the moves take about 60 MB with 101 nodes and 1 GB with 501, or 2 GB as a script.
+A run keeps its whole history, even with `--summary`, at a few hundred bytes a round for a small cluster. So a stalled ambush with a huge `--rounds` goes on until memory runs out. A round's time grows with the square of the nodes: 1,000 rounds take about a second with 101 nodes, and 25 seconds with 501. `--moves` keeps each run's moves until they're printed, and a script is held in memory throughout. For those 1,000 rounds, the moves take about 60 MB with 101 nodes and 1 GB with 501, or 2 GB as a script. A script with only bare CRs also needs room for its whole text while it's read, which makes that 3.5 GB.
