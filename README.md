@@ -104,7 +104,7 @@ Here are the shared coin's moves in `tmp/main YYN 1 --opponent ambush --rounds 2
 
 An ambush needs a starting majority that it can hide, and enough nodes to hold back. It can hold back f nodes, less any that have crashed, and those plus half of the n - f, rounded down, must be a majority. In that sum, the node with the casting vote counts twice, if it hasn't crashed and at least one node can be held back. With no crashes, that means an f of at least 1, or at least 2 if n is even and there's no casting vote. With too few, it plays like `lockstep`. After a tied start with no casting vote, a shared coin decides in round 2 against either opponent.
 
-Neither opponent is promised to be the strongest possible, so a run that decides doesn't show that it couldn't have been stalled. Against private coins, `ambush` can even lose sooner on average than `lockstep`.
+Neither opponent is promised to be the strongest possible, so a run that decides doesn't show that it couldn't have been stalled. `ambush` is aimed at the shared coin, and against private coins it can do markedly worse than `lockstep`. With `YYYYYYYNNNNN 1..1000 -s -f 4 -c 12@2`, it lasts about 149 rounds against 182.
 
 **Nobody has to notice a crash.** Try `tmp/main YYNNY 2 --crash 1@2 --crash 5@3`. Once f nodes have crashed, every survivor has to hear all the others. The opponent then has no choices left, and only the coins matter.
 
