@@ -1,6 +1,7 @@
 import random
 import ./messages { Value, preferences, proposals }
 import ./search { finds_disagreement }
+import ./setup { Setup, StartingVotes }
 
 const no_limit = Int.max_value()
 
@@ -63,27 +64,22 @@ fn Cluster.move_at_random(edit self, edit rng: random.Rng) {
   }
 }
 
-type Votes = List<Vote> where 1 <= it.size <= 7
-
-test "all nodes decide alike when they act in any order" (votes: Votes, seed: Int) {
+test "all nodes decide alike when they act in any order" (votes: StartingVotes, seed: Int) {
   var rng = random.new(seed)
-  tolerated = rng.between(0, (votes.size - 1) / 2)
-  check_any_order(Membership { size: votes.size, tolerated }, votes, edit rng)
-
-  casting = Membership { size: votes.size, tolerated, caster: rng.below(votes.size) }
-  if not could_disagree(casting, votes, Map()) { check_any_order(casting, votes, edit rng) }
+  drawn = Setup.draw(votes, edit rng, crash_count: 0, limit: no_limit)
+  for setup in drawn.and_with_one_caster(edit rng) { check_any_order(setup, edit rng) }
 }
 
-fn check_any_order(membership: Membership, votes: Votes, edit rng: random.Rng) {
-  var cluster = Cluster.new(membership, votes, no_limit)
+fn check_any_order(setup: Setup, edit rng: random.Rng) {
+  var cluster = setup.cluster()
   while cluster.nodes.any(each => each.decision is none) { cluster.move_at_random(edit rng) }
 
   decisions = cluster.nodes.filter_map(each => each.decision)
   first = decisions[0]
-  expect votes.has(first.vote)
+  expect setup.votes.has(first.vote)
   for decision in decisions {
     expect decision.vote == first.vote and (decision.round - first.round).abs() <= 1
-    if votes.all(vote => vote == first.vote) { expect decision.round == 1 }
+    if setup.votes.all(vote => vote == first.vote) { expect decision.round == 1 }
   }
 }
 

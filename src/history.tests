@@ -5,8 +5,9 @@ import ./messages { Vote }
 import ./model { Line, check_moves, draw_script, read_line }
 import ./node { Membership }
 import ./opponent { Strategy }
-import ./readback { Setup, Votes, check_history }
+import ./readback { check_history }
 import ./script { Script }
+import ./setup { Setup, StartingVotes }
 
 fn text_of(run: Run, coins: Coins) -> Text {
   var text = ""
@@ -15,14 +16,14 @@ fn text_of(run: Run, coins: Coins) -> Text {
 }
 
 test "a printed history follows the rules, and its verdict follows from its rows" (
-  votes: Votes,
+  votes: StartingVotes,
   coins: Coins,
   strategy: Strategy,
   setup_seed: Int,
 ) {
-  for setup in Setup.draw(votes, setup_seed).without_and_with_caster(setup_seed) {
-    start = Cluster.new(setup.membership(), votes, setup.limit, setup.crashes)
-    check_history(text_of(simulation.run(start, coins, strategy), coins), setup, coins)
+  var rng = random.new(setup_seed)
+  for setup in Setup.draw(votes, edit rng).and_with_one_caster(edit rng) {
+    check_history(text_of(simulation.run(setup.cluster(), coins, strategy), coins), setup, coins)
   }
 }
 
@@ -73,8 +74,7 @@ fn checked_run(setup: Setup, coins: Coins, strategy: Strategy, lines: [Line]) ->
   var script = Script.new(setup.membership(), setup.crashes)
   for line in lines { script.add_line(line.text()) }
 
-  start = Cluster.new(setup.membership(), setup.votes, setup.limit, setup.crashes)
-  run = simulation.run(start, coins, strategy, script.moves, records_moves: true)
+  run = simulation.run(setup.cluster(), coins, strategy, script.moves, records_moves: true)
   check_moves(text_of(run, coins), setup, coins, lines)
   run
 }
@@ -84,7 +84,8 @@ test "drawn scripts give the model's history, at every size" {
   (size, kind, strategy) = (each(1..=7), each(Kind.all), each(Strategy.all))
   var rng = random.new(size)
   for seed in 0..60 {
-    for setup in Setup.draw(draw_votes(size, edit rng), seed).without_and_with_caster(seed) {
+    votes = draw_votes(size, edit rng)
+    for setup in Setup.draw(votes, edit rng).and_with_one_caster(edit rng) {
       _ = checked_run(setup, Coins { kind, seed }, strategy, draw_script(setup, seed))
     }
   }

@@ -2,7 +2,8 @@
 import random
 import server/scenarios { CommandResult, run_command, write_file }
 import ./model { check_moves, draw_script }
-import ./readback { Setup, check_figures, check_history, check_traffic }
+import ./readback { check_figures, check_history, check_traffic }
+import ./setup { Setup, StartingVotes }
 
 fn with_tool(scene: fn()) { scenarios.run(main, autostart: false, scene) }
 
@@ -43,21 +44,15 @@ test "prints each coin's history, and how long it took" with scenarios {
   with_tool(() => { expect output_of("YYN 1") == expected })
 }
 
-fn arguments_for(setup: Setup) -> Text {
-  var text = "{Votes { each: setup.votes }} -f {setup.tolerated} -r {setup.limit}"
-  for id, round in setup.crashes { text.add(" -c {id + 1}@{round}") }
-  if setup.caster is some(id) { text.add(" --casting-vote {id + 1}") }
-  text
-}
-
 test "the histories follow from the command line, and the comparison from the histories" (
-  votes: readback.Votes,
+  votes: StartingVotes,
   strategy: Strategy,
   first_seed: i32,
   other_seed: Int,
   setup_seed: Int,
 ) with scenarios {
-  for setup in Setup.draw(votes, setup_seed).without_and_with_caster(setup_seed) {
+  var rng = random.new(setup_seed)
+  for setup in Setup.draw(votes, edit rng).and_with_one_caster(edit rng) {
     check_output(setup, strategy, first_seed, other_seed)
   }
 }
@@ -65,7 +60,7 @@ test "the histories follow from the command line, and the comparison from the hi
 fn check_output(setup: Setup, strategy: Strategy, first_seed: i32, other_seed: Int) {
   votes = setup.votes
   seeds = List.filled_by(6, index => Int(first_seed) + index) + [other_seed]
-  command = "{arguments_for(setup)} -o {strategy.name} -- {seeds[0]}..{seeds[5]} {other_seed}"
+  command = "{setup.arguments()} -o {strategy.name} -- {seeds[0]}..{seeds[5]} {other_seed}"
   with_tool(() => {
     parts = output_of(command).split_text("\n\n").list()
     expect parts.size == 2 * seeds.size + 2
@@ -502,19 +497,20 @@ fn without_moves(output: Str) -> Text {
 }
 
 test "any run matches a plain model, and its printed moves repeat it against either opponent" (
-  votes: readback.Votes,
+  votes: StartingVotes,
   strategy: Strategy,
   seed: Int,
   setup_seed: Int,
   script_seed: Int,
 ) with scenarios {
-  for setup in Setup.draw(votes, setup_seed).without_and_with_caster(setup_seed) {
+  var rng = random.new(setup_seed)
+  for setup in Setup.draw(votes, edit rng).and_with_one_caster(edit rng) {
     check_replay(setup, strategy, seed, script_seed)
   }
 }
 
 fn check_replay(setup: Setup, strategy: Strategy, seed: Int, script_seed: Int) {
-  command = "{arguments_for(setup)} -- {seed}"
+  command = "{setup.arguments()} -- {seed}"
   with_tool(() => {
     for script in [List<model.Line>(), draw_script(setup, script_seed)] {
       write_file("drawn.txt", script.map(line => line.text()).join("\n"))
@@ -555,13 +551,13 @@ fn with_mixed_endings(lines: [Text], edit rng: random.Rng) -> Text {
 }
 
 test "any script plays the same moves, or is refused at the same line, however its lines end" (
-  votes: readback.Votes,
+  votes: StartingVotes,
   has_bad_line: Bool,
   seed: Int,
 ) with scenarios {
-  setup = Setup.draw(votes, seed)
-  script = draw_script(setup, seed)
   var rng = random.new(seed), lines = List<Text>()
+  setup = Setup.draw(votes, edit rng)
+  script = draw_script(setup, seed)
   for move in script {
     while rng.chance(0.3) {
       lines.push(if rng.chance(0.5) { "" } else { "# a comment" })
@@ -573,7 +569,7 @@ test "any script plays the same moves, or is refused at the same line, however i
   bad_at = rng.between(0, lines.size)
   if has_bad_line { lines.insert(bad_at, "0 hears 1") }
 
-  command = "-m {arguments_for(setup)} 1"
+  command = "-m {setup.arguments()} 1"
   mixed = with_mixed_endings(lines, edit rng)
   with_tool(() => {
     finished = run_script(command, mixed)

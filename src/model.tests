@@ -3,7 +3,8 @@
 import random
 import ./coins { Coins }
 import ./messages { NodeId, Round }
-import ./readback { Setup, check_fates }
+import ./readback { check_fates }
+import ./setup { Setup }
 
 pub data Line { receiver: NodeId, senders: List<NodeId> }
 

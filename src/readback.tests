@@ -1,45 +1,7 @@
 // Reads a printed history back, and checks it against the protocol as a student would.
-import random
-import ./cluster { could_disagree }
 import ./coins { Coins, Kind }
-import ./messages { NodeId, Round, Vote }
-import ./node { Membership }
-
-pub type Votes = List<Vote> where 1 <= it.size <= 7
-
-pub data Setup {
-  votes: Votes,
-  tolerated: Size,
-  limit: Round,
-  crashes: Map<NodeId, Round>,
-  caster: NodeId? = none,
-}
-
-// Draws any tolerance, a limit from 1 up, and crashes that may fall before or after that limit.
-pub fn Setup.draw(votes: Votes, seed: Int) -> Setup {
-  var rng = random.new(seed), crashes = Map<NodeId, Round>()
-  most = (votes.size - 1) / 2
-  tolerated = if rng.chance(0.5) { most } else { rng.between(0, most) }
-  for _ in 0..rng.between(0, tolerated) { crashes[rng.below(votes.size)] = rng.between(1, 4) }
-  Setup { votes, tolerated, limit: rng.between(1, 9), crashes }
-}
-
-pub fn Setup.membership(self) -> Membership {
-  Membership { size: @votes.size, tolerated: @tolerated, caster: @caster }
-}
-
-// Returns this setup, and the same with a drawn caster, unless every node would be refused.
-pub fn Setup.without_and_with_caster(self, seed: Int) -> List<Setup> {
-  allowed = List
-    .filled_by(@votes.size, caster => Setup { ..self, caster })
-    .filter(setup => not could_disagree(setup.membership(), setup.votes, setup.crashes))
-  var rng = random.new(seed)
-  if rng.choice(allowed) is some(casting) { [self, casting] } else { [self] }
-}
-
-pub fn Setup.is_silent(self, id: NodeId, round: Round) -> Bool {
-  @crashes.has(id) and round >= @crashes[id]
-}
+import ./messages { NodeId, Round }
+import ./setup { Setup }
 
 type Row { prefers: Text, proposes: Text, tosses: Text, decides: Text }
 

@@ -4,6 +4,7 @@ import ./coins { Kind, Seed }
 import ./messages { Round, Value, Vote, preferences, proposals }
 import ./node { Membership }
 import ./search { proposable, subsets }
+import ./setup { StartingVotes }
 
 // Reads votes such as "YYN", and by default tolerates as many crashes as their number allows.
 fn cluster_of(letters: Str, round_limit: Round = 1000, tolerated: Size? = none) -> Cluster {
@@ -280,10 +281,8 @@ test "a run is the same whatever its untossed coins would have shown" {
   }
 }
 
-type Votes = List<Vote> where 1 <= it.size <= 9
-
 test "moves are kept only if they're asked for, and that changes nothing else" (
-  votes: Votes,
+  votes: StartingVotes,
   coins: Coins,
   strategy: Strategy,
 ) {
@@ -294,7 +293,7 @@ test "moves are kept only if they're asked for, and that changes nothing else" (
 }
 
 test "whoever crashes, the others play on until they agree or reach the limit" (
-  votes: Votes,
+  votes: StartingVotes,
   coins: Coins,
   strategy: Strategy,
   setup_seed: Int,
