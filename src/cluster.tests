@@ -1,9 +1,7 @@
 import random
 import ./messages { Value, preferences, proposals }
 import ./search { finds_disagreement }
-import ./setup { Setup, StartingVotes }
-
-const no_limit = Int.max_value()
+import ./setup { Setup, StartingVotes, split_votes }
 
 // Delivers the messages of a node's current step from these senders, and lets it advance.
 fn Cluster.serve(edit self, receiver: NodeId, senders: [NodeId], coin: Vote) {
@@ -13,7 +11,7 @@ fn Cluster.serve(edit self, receiver: NodeId, senders: [NodeId], coin: Vote) {
 }
 
 test "a node that decides early binds one that would have tossed the other way" {
-  var cluster = Cluster.new(Membership { size: 3, tolerated: 1 }, [:yes, :yes, :no], no_limit)
+  var cluster = Setup.of("YYN").cluster()
   cluster.serve(0, [0, 1], :no)
   cluster.serve(1, [0, 1], :no)
   cluster.serve(2, [1, 2], :no)
@@ -26,7 +24,7 @@ test "a node that decides early binds one that would have tossed the other way" 
 }
 
 test "a coin shows only once it's tossed" {
-  var cluster = Cluster.new(Membership { size: 2, tolerated: 0 }, [:yes, :no], no_limit)
+  var cluster = Setup.of("YN").cluster()
   cluster.serve(0, [0, 1], :yes)
   cluster.serve(1, [0, 1], :yes)
   expect cluster.tosses.get(proposals(1), 0) is none
@@ -36,12 +34,7 @@ test "a coin shows only once it's tossed" {
 }
 
 test "a crashed node sends nothing more, though its last message can still arrive" {
-  var cluster = Cluster.new(
-    Membership { size: 3, tolerated: 1 },
-    [:no, :no, :no],
-    no_limit,
-    Map.of_pairs([(0, 2)]),
-  )
+  var cluster = Setup.of("NNN", crashes: [(0, 2)]).cluster()
   cluster.serve(0, [0, 1], :yes)
   cluster.serve(1, [0, 1], :yes)
   cluster.serve(0, [0, 1], :yes)
@@ -66,7 +59,7 @@ fn Cluster.move_at_random(edit self, edit rng: random.Rng) {
 
 test "all nodes decide alike when they act in any order" (votes: StartingVotes, seed: Int) {
   var rng = random.new(seed)
-  drawn = Setup.draw(votes, edit rng, crash_count: 0, limit: no_limit)
+  drawn = Setup.draw(votes, edit rng, crash_count: 0, limit: Int.max_value())
   for setup in drawn.and_with_one_caster(edit rng) { check_any_order(setup, edit rng) }
 }
 
@@ -86,7 +79,7 @@ fn check_any_order(setup: Setup, edit rng: random.Rng) {
 test "a casting vote is ruled out just where a search finds two nodes deciding differently" {
   size = each(1..=7)
   (tolerated, yes) = (each(0..=(size - 1) / 2), each(0..=size))
-  votes = List.filled_by(size, id => if id < yes { Vote(:yes) } else { Vote(:no) })
+  votes = Setup.of(split_votes(size, yes)).votes
   var plans: List<Crashes> = [Map()]
   if tolerated > 0 {
     for round in 1..=3 { plans.push(Map.of_pairs([(0, round)])) }

@@ -7,7 +7,7 @@ import ./node { Membership }
 import ./opponent { Strategy }
 import ./readback { check_history }
 import ./script { Script }
-import ./setup { Setup, StartingVotes }
+import ./setup { Setup, StartingVotes, draw_votes }
 
 fn text_of(run: Run, coins: Coins) -> Text {
   var text = ""
@@ -65,10 +65,6 @@ test "a decision still shows after its node has crashed" {
     .contains("x..     xYY\nDecided yes in round 2.")
 }
 
-fn draw_votes(size: Size, edit rng: random.Rng) -> List<Vote> {
-  List.filled_by(size, _ => if rng.chance(0.6) { Vote(:yes) } else { Vote(:no) })
-}
-
 // Plays a script, and checks its history against the model.
 fn checked_run(setup: Setup, coins: Coins, strategy: Strategy, lines: [Line]) -> Run {
   var script = Script.new(setup.membership(), setup.crashes)
@@ -102,7 +98,7 @@ test "a decided history shows what became of each node that missed the first dec
   var rng = random.new(size), explained = 0
   for seed in 0..300 {
     votes = draw_votes(size, edit rng)
-    intact = Setup { votes, tolerated: (size - 1) / 2, limit: 4, crashes: Map() }
+    intact = Setup.draw(votes, edit rng, tolerated: (size - 1) / 2, crash_count: 0, limit: 4)
     coins = Coins { kind: :private, seed }
     run = checked_run(intact, coins, :lockstep, draw_script(intact, seed))
     round = run.cluster.nodes.filter_map(node => node.decision?.round).min() else continue
@@ -124,7 +120,7 @@ test "a decided history shows what became of each node that missed the first dec
 }
 
 test "a crash's round has no commas, like the verdict's" {
-  setup = Setup { votes: [:yes, :yes, :no], tolerated: 1, limit: 1000, crashes: Map() }
+  setup = Setup.of("YYN", limit: 1000)
   coins = Coins { kind: :shared, seed: 1 }
 
   // The ambush brings the nodes to round 1000 with NYY.

@@ -16,6 +16,29 @@ pub data Setup {
   caster: NodeId? = none,
 }
 
+// Reads votes such as "YYN", and by default tolerates as many crashes as their number allows.
+pub fn Setup.of(
+  letters: Str,
+  tolerated: Size? = none,
+  limit: Round = 1000,
+  crashes: [(NodeId, Round)] = [],
+) -> Setup {
+  Setup {
+    votes: letters.bytes.map(letter => if letter == 'Y' { Vote(:yes) } else { Vote(:no) }),
+    tolerated: tolerated else ((letters.size - 1) / 2),
+    limit,
+    crashes: Map.of_pairs(crashes),
+  }
+}
+
+// The letters of a start in which the first few nodes vote yes, and the rest no.
+pub fn split_votes(size: Size, yes: Size) -> Text { "Y".repeat(yes).pad_end(size, 'N') }
+
+// Leans toward yes, so that most starts have a majority for an opponent to hide.
+pub fn draw_votes(size: Size, edit rng: random.Rng) -> List<Vote> {
+  List.filled_by(size, _ => if rng.chance(0.65) { Vote(:yes) } else { Vote(:no) })
+}
+
 // Draws each part that isn't given. A crash may fall before or after the limit.
 pub fn Setup.draw(
   votes: [Vote],

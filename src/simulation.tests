@@ -1,19 +1,12 @@
 import random
-import ./cluster { Crashes, could_disagree, is_down }
 import ./coins { Kind, Seed }
 import ./messages { Round, Value, Vote, preferences, proposals }
 import ./node { Membership }
 import ./search { proposable, subsets }
-import ./setup { StartingVotes }
+import ./setup { Setup, StartingVotes, draw_votes, split_votes }
 
-// Reads votes such as "YYN", and by default tolerates as many crashes as their number allows.
-fn cluster_of(letters: Str, round_limit: Round = 1000, tolerated: Size? = none) -> Cluster {
-  votes = letters.bytes.map(letter => if letter == 'Y' { Vote(:yes) } else { Vote(:no) })
-  membership = Membership { size: votes.size, tolerated: tolerated else ((votes.size - 1) / 2) }
-  Cluster.new(membership, votes, round_limit)
-}
-
-fn mean_rounds(start: Cluster, kind: Kind, strategy: Strategy = :lockstep) -> F64 {
+fn mean_rounds(setup: Setup, kind: Kind, strategy: Strategy = :lockstep) -> F64 {
+  start = setup.cluster()
   var total = 0
   for seed in 0..400 {
     :decided(decision) =
@@ -28,12 +21,12 @@ test "a unanimous start decides in round 1, even if that's the limit" {
   coins = Coins { kind: each(Kind.all), seed: 1 }
   size = each(1..=8)
   (letter, vote) = each(("Y", Vote(:yes)), ("N", Vote(:no)))
-  expect run(cluster_of(letter.repeat(size), round_limit: 1), coins, each(Strategy.all)).outcome
+  expect run(Setup.of(letter.repeat(size), limit: 1).cluster(), coins, each(Strategy.all)).outcome
     == :decided(Decision { vote, round: 1 })
 }
 
 test "a divided start is undecided after one round" {
-  finished = run(cluster_of("YYYYN", round_limit: 1), Coins { kind: each(Kind.all), seed: 1 })
+  finished = run(Setup.of("YYYYN", limit: 1).cluster(), Coins { kind: each(Kind.all), seed: 1 })
   expect finished.outcome == :undecided
   expect finished.cluster.nodes.all(node => node.step.round == 2 and node.decision is none)
 }
@@ -43,28 +36,28 @@ test "a decision in the last round counts, and one round fewer is undecided" (
   seed: Seed,
 ) {
   coins = Coins { kind, seed }
-  outcome = run(cluster_of("YYN"), coins).outcome
+  outcome = run(Setup.of("YYN").cluster(), coins).outcome
   :decided(decision) = outcome else panic("it was undecided")
-  expect run(cluster_of("YYN", decision.round), coins).outcome == outcome
-  expect run(cluster_of("YYN", decision.round - 1), coins).outcome == :undecided
+  expect run(Setup.of("YYN", limit: decision.round).cluster(), coins).outcome == outcome
+  expect run(Setup.of("YYN", limit: decision.round - 1).cluster(), coins).outcome == :undecided
 }
 
 // With the most crashes tolerated, the opponent loses only when every coin shows the proposed
 // value, and the nodes then decide in the next round. With n private coins that takes 2^n + 1
 // rounds on average, and with one, 3. The margins are three standard errors.
 test "the opponent holds out for as long as the theory says" {
-  expect (mean_rounds(cluster_of("YYN"), :private) - 9.0).abs() < 1.2
-  expect (mean_rounds(cluster_of("YYNNY"), :private) - 33.0).abs() < 4.8
-  expect (mean_rounds(cluster_of(each("YYN", "YYNNY", "NNNNNNNNY")), :shared) - 3.0).abs() < 0.22
+  expect (mean_rounds(Setup.of("YYN"), :private) - 9.0).abs() < 1.2
+  expect (mean_rounds(Setup.of("YYNNY"), :private) - 33.0).abs() < 4.8
+  expect (mean_rounds(Setup.of(each("YYN", "YYNNY", "NNNNNNNNY")), :shared) - 3.0).abs() < 0.22
 }
 
 // Seven nodes that tolerate one crash stay divided if three coins go against the proposal, which
 // fails 1 + 7 + 21 times in 128. If they tolerate two, it takes two coins, and fails 1 + 7 times.
 test "the opponent holds out for less long when fewer crashes are tolerated" {
   (tolerated, failures, margin) = each((1, 29.0, 0.6), (2, 8.0, 2.4))
-  start = cluster_of("YYYYNNN", tolerated: tolerated)
-  expect (mean_rounds(start, :private) - (128.0 / failures + 1.0)).abs() < margin
-  expect (mean_rounds(start, :shared) - 3.0).abs() < 0.22
+  setup = Setup.of("YYYYNNN", tolerated)
+  expect (mean_rounds(setup, :private) - (128.0 / failures + 1.0)).abs() < margin
+  expect (mean_rounds(setup, :shared) - 3.0).abs() < 0.22
 }
 
 // Predicts a lockstep run from its coins alone, without any nodes or messages.
@@ -103,7 +96,7 @@ fn alive_in(start: Cluster, round: Round) -> List<Size> {
 test "lockstep loses in just the round in which too few coins go against the majority" {
   size = each(1..=9)
   (tolerated, yes) = (each(0..=(size - 1) / 2), each(0..=size))
-  start = cluster_of("Y".repeat(yes) + "N".repeat(size - yes), 20, tolerated)
+  start = Setup.of(split_votes(size, yes), tolerated, limit: 20).cluster()
   kind = each(Kind.all)
   for index in 0..4 {
     coins = Coins { kind, seed: 4 * yes + index }
@@ -117,7 +110,8 @@ test "lockstep holds out just as long as the survivors' coins allow, whoever cra
   (crash_count, kind) = (each(1..=tolerated), each(Kind.all))
   var rng = random.new(size)
   for seed in 0..20 {
-    start = drawn_cluster(Membership { size, tolerated }, crash_count, edit rng)
+    start =
+      Setup.draw(draw_votes(size, edit rng), edit rng, tolerated, crash_count, limit: 8).cluster()
     coins = Coins { kind, seed }
     expect run(start, coins).outcome == lockstep_model(start, coins)
   }
@@ -125,7 +119,7 @@ test "lockstep holds out just as long as the survivors' coins allow, whoever cra
 
 test "the opponent's repeats reach the nodes, and are ignored" {
   // Three nodes each take two steps, and hear two senders twice in each.
-  finished = run(cluster_of("YYY"), Coins { kind: :shared, seed: 1 })
+  finished = run(Setup.of("YYY").cluster(), Coins { kind: :shared, seed: 1 })
   expect finished.traffic.delivered == 24 and finished.traffic.ignored == 12
 }
 
@@ -140,7 +134,7 @@ test "an ambush stalls a shared coin, unless its first toss matches the starting
     ("NYYYYYY", 3),
     ("YNYNYNYY", 2),
   )
-  start = cluster_of(letters, 60, tolerated)
+  start = Setup.of(letters, tolerated, limit: 60).cluster()
   coins = Coins { kind: :shared, seed: each(0..12) }
   expected: Outcome = if coins.toss(1, 0) == :yes {
     :decided(Decision { vote: :yes, round: 2 })
@@ -162,9 +156,8 @@ test "an ambush stalls a shared coin through crashes, until there's one too many
     ("YYYYYYYYYNN", 5, 2),
   )
   (crash_count, round) = (each(most, most + 1), each(1..=3))
-  crashes: Crashes = Map.of_pairs(List.filled_by(crash_count, id => (Size(id), Round(round))))
-  intact = cluster_of(letters, tolerated: tolerated)
-  start = Cluster.new(intact.membership, intact.votes, 30, crashes)
+  crashes = List.filled_by(crash_count, id => (Size(id), Round(round)))
+  start = Setup.of(letters, tolerated, limit: 30, crashes: crashes).cluster()
   for seed in 0..6 {
     coins = Coins { kind: :shared, seed }
     is_stalled = run(start, coins, :ambush).outcome is :undecided
@@ -174,17 +167,9 @@ test "an ambush stalls a shared coin through crashes, until there's one too many
 
 // One node that's held back can build a majority for only one of the values.
 test "an ambush on a shared coin does no better than lockstep, with an even size and one crash" {
-  start = cluster_of(each("YYYN", "YYYYNN", "NYNYNYNN"), tolerated: 1)
+  start = Setup.of(each("YYYN", "YYYYNN", "NYNYNYNN"), tolerated: 1).cluster()
   coins = Coins { kind: :shared, seed: each(0..12) }
   expect run(start, coins, :ambush).outcome == run(start, coins, :lockstep).outcome
-}
-
-// Draws the votes, which nodes crash, and in which of the first four rounds.
-fn drawn_cluster(membership: Membership, crash_count: Size, edit rng: random.Rng) -> Cluster {
-  votes = List.filled_by(membership.size, _ => if rng.chance(0.7) { Vote(:yes) } else { Vote(:no) })
-  var crashes: Crashes = Map()
-  while crashes.size < crash_count { crashes[rng.below(membership.size)] = rng.between(1, 4) }
-  Cluster.new(membership, votes, 8, crashes)
 }
 
 // How many rounds ended with the nodes still undecided.
@@ -201,7 +186,8 @@ test "waiting to see a shared coin never makes the opponent lose sooner, whoever
   crash_count = each(0..=tolerated)
   var rng = random.new(size)
   for seed in 0..40 {
-    start = drawn_cluster(Membership { size, tolerated }, crash_count, edit rng)
+    start =
+      Setup.draw(draw_votes(size, edit rng), edit rng, tolerated, crash_count, limit: 8).cluster()
     coins = Coins { kind: :shared, seed }
     expect rounds_held(start, coins, :ambush) >= rounds_held(start, coins, :lockstep)
   }
@@ -213,13 +199,11 @@ test "a higher limit carries on the same run, apart from an ambush's last tosses
   (strategy, kind) = (each(Strategy.all), each(Kind.all))
   var rng = random.new(size)
   for seed in 0..20 {
-    tolerated = rng.between(0, (size - 1) / 2)
-    crash_count = rng.between(0, tolerated)
-    start = drawn_cluster(Membership { size, tolerated }, crash_count, edit rng)
-    limit = rng.between(1, start.round_limit - 1)
+    setup = Setup.draw(draw_votes(size, edit rng), edit rng, limit: 8)
+    limit = rng.between(1, setup.limit - 1)
     coins = Coins { kind, seed }
-    long = run(start, coins, strategy)
-    short = run(Cluster.new(start.membership, start.votes, limit, start.crashes), coins, strategy)
+    long = run(setup.cluster(), coins, strategy)
+    short = run(Setup { ..setup, limit }.cluster(), coins, strategy)
     is_in_time = long.outcome is :decided(last) and last.round <= limit
     expect short.outcome == if is_in_time { long.outcome } else { :undecided }
 
@@ -236,7 +220,7 @@ test "a higher limit carries on the same run, apart from an ambush's last tosses
 }
 
 test "a shared coin settles a tie in round 2, since nobody can propose against it" {
-  start = cluster_of("YNYNYN", tolerated: each(0..=2))
+  start = Setup.of("YNYNYN", tolerated: each(0..=2)).cluster()
   coins = Coins { kind: :shared, seed: each(0..6) }
   expect run(start, coins, each(Strategy.all)).outcome
     == :decided(Decision { vote: coins.toss(1, 0), round: 2 })
@@ -246,14 +230,14 @@ test "a shared coin settles a tie in round 2, since nobody can propose against i
 // and to one with none held back once. From there it's 6 times in 8, and once. Starting with none
 // held back, that makes 14 divided rounds on average, and one more to decide.
 test "an ambush slows private coins down, but can't stall them" {
-  expect (mean_rounds(cluster_of("YYN"), :private, :ambush) - 15.0).abs() < 2.2
+  expect (mean_rounds(Setup.of("YYN"), :private, :ambush) - 15.0).abs() < 2.2
 }
 
 // With five nodes that tolerate one crash, the same chances are 25 and 3 in 32, and 11 and 2 in 16.
 // That makes 464 / 65 divided rounds, where lockstep manages 32 / 6.
 test "an ambush slows private coins down when fewer crashes are tolerated" {
-  start = cluster_of("YYYNN", tolerated: 1)
-  expect (mean_rounds(start, :private, :ambush) - (464.0 / 65.0 + 1.0)).abs() < 1.1
+  setup = Setup.of("YYYNN", tolerated: 1)
+  expect (mean_rounds(setup, :private, :ambush) - (464.0 / 65.0 + 1.0)).abs() < 1.1
 }
 
 // Whether these coins show the same as each one that was tossed in the cluster.
@@ -267,7 +251,7 @@ fn match_tosses(coins: Coins, cluster: Cluster) -> Bool {
 }
 
 test "a run is the same whatever its untossed coins would have shown" {
-  start = cluster_of("YYN", round_limit: 2)
+  start = Setup.of("YYN", limit: 2).cluster()
   strategy = each(Strategy.all)
   played =
     run(start, Coins { kind: each(Kind.all), seed: each(0..8) }, strategy, records_moves: true)
@@ -286,7 +270,7 @@ test "moves are kept only if they're asked for, and that changes nothing else" (
   coins: Coins,
   strategy: Strategy,
 ) {
-  start = Cluster.new(Membership { size: votes.size, tolerated: (votes.size - 1) / 2 }, votes, 12)
+  start = Setup { votes, tolerated: (votes.size - 1) / 2, limit: 12, crashes: Map() }.cluster()
   recorded = run(start, coins, strategy, records_moves: true)
   expect recorded.moves.size >= 2 * votes.size
   expect run(start, coins, strategy) == Run { ..recorded, moves: [] }
@@ -298,12 +282,10 @@ test "whoever crashes, the others play on until they agree or reach the limit" (
   strategy: Strategy,
   setup_seed: Int,
 ) {
-  var rng = random.new(setup_seed), crashes: Crashes = Map()
-  tolerated = rng.between(0, (votes.size - 1) / 2)
-  for _ in 0..rng.between(0, tolerated) { crashes[rng.below(votes.size)] = rng.between(1, 5) }
-  limit = rng.between(1, 12)
-  start = Cluster.new(Membership { size: votes.size, tolerated }, votes, limit, crashes)
-  Run { cluster, outcome, .. } = run(start, coins, strategy)
+  var rng = random.new(setup_seed)
+  setup = Setup.draw(votes, edit rng)
+  Setup { limit, crashes, .. } = setup
+  Run { cluster, outcome, .. } = run(setup.cluster(), coins, strategy)
   expect match_tosses(coins, cluster)
 
   for id, node in cluster.nodes {
@@ -312,21 +294,13 @@ test "whoever crashes, the others play on until they agree or reach the limit" (
       :decided(last) => if node.decision is some(decision) {
         expect decision.vote == last.vote and decision.round <= last.round <= limit
       } else {
-        expect is_down(crashes, id, last.round + 1)
+        expect setup.is_silent(id, last.round + 1)
       }
-      :undecided => if node.decision is none and not is_down(crashes, id, limit) {
+      :undecided => if node.decision is none and not setup.is_silent(id, limit) {
         expect cluster.sent.get(proposals(limit), id) is not none and node.step.round == limit + 1
       }
     }
   }
-}
-
-// The same start, with each node in turn that may have the casting vote.
-fn with_each_caster(start: Cluster) -> List<Cluster> {
-  List
-    .filled_by(start.votes.size, caster => Membership { ..start.membership, caster })
-    .filter(membership => not could_disagree(membership, start.votes, start.crashes))
-    .map(membership => Cluster.new(membership, start.votes, start.round_limit, start.crashes))
 }
 
 // All that some quorum of the round's preferences would have a node propose.
@@ -355,8 +329,9 @@ test "both opponents show and hide a casting vote's majority whenever any quorum
   (crash_count, strategy, kind) = (each(0..=tolerated), each(Strategy.all), each(Kind.all))
   var rng = random.new(size)
   for seed in 0..12 {
-    drawn = drawn_cluster(Membership { size, tolerated }, crash_count, edit rng)
-    for start in with_each_caster(drawn) {
+    drawn = Setup.draw(draw_votes(size, edit rng), edit rng, tolerated, crash_count, limit: 8)
+    for setup in drawn.with_each_caster() {
+      start = setup.cluster()
       Run { cluster, outcome, .. } = run(start, Coins { kind, seed }, strategy)
       rounds = if outcome is :decided(last) { last.round } else { start.round_limit }
       for round in 1..=rounds { check_proposals(cluster, round) }
@@ -370,23 +345,24 @@ test "with a casting vote too, an ambush never loses to a shared coin sooner tha
   crash_count = each(0..=tolerated)
   var rng = random.new(size)
   for seed in 0..40 {
-    drawn = drawn_cluster(Membership { size, tolerated }, crash_count, edit rng)
+    drawn = Setup.draw(draw_votes(size, edit rng), edit rng, tolerated, crash_count, limit: 8)
     coins = Coins { kind: :shared, seed }
-    for start in with_each_caster(drawn) {
+    for setup in drawn.with_each_caster() {
+      start = setup.cluster()
       expect rounds_held(start, coins, :ambush) >= rounds_held(start, coins, :lockstep)
     }
   }
 }
 
 test "lockstep plays a broken tie like any other majority" {
-  start = with_each_caster(cluster_of("YYNN"))[each(0..4)]
-  expect (mean_rounds(start, :private) - 17.0).abs() < 2.4
-  expect (mean_rounds(start, :shared) - 3.0).abs() < 0.22
+  setup = Setup.of("YYNN").with_each_caster()[each(0..4)]
+  expect (mean_rounds(setup, :private) - 17.0).abs() < 2.4
+  expect (mean_rounds(setup, :shared) - 3.0).abs() < 0.22
 }
 
 test "a broken tie lets an ambush stall a shared coin, unless its first toss matches the caster" {
   caster = each(0..6)
-  start = with_each_caster(cluster_of("YNYNYN", 30))[caster]
+  start = Setup.of("YNYNYN", limit: 30).with_each_caster()[caster].cluster()
   coins = Coins { kind: :shared, seed: each(0..6) }
   is_stalled = run(start, coins, :ambush).outcome is :undecided
   expect is_stalled == (coins.toss(1, 0) != start.votes[caster])
@@ -400,27 +376,16 @@ fn has_enough_to_hold_back(start: Cluster) -> Bool {
   2 * (held + Int(counts_twice) + (size - tolerated) / 2) > size
 }
 
-// Draws which nodes vote yes, and which crash from the start.
-fn shuffled_cluster(
-  membership: Membership,
-  yes: Size,
-  crash_count: Size,
-  edit rng: random.Rng,
-) -> Cluster {
-  var votes = List.filled_by(membership.size, id => if id < yes { Vote(:yes) } else { Vote(:no) })
-  rng.shuffle(edit votes)
-  var crashes: Crashes = Map()
-  while crashes.size < crash_count { crashes[rng.below(membership.size)] = 1 }
-  Cluster.new(membership, votes, 16, crashes)
-}
-
 test "with enough nodes to hold back, an ambush stalls every first coin against a hidden value" {
   size = each(1..=10)
   tolerated = each(0..=(size - 1) / 2)
   (crash_count, yes) = (each(0..=tolerated), each(0..=size))
   var rng = random.new(size * yes)
-  drawn = shuffled_cluster(Membership { size, tolerated }, yes, crash_count, edit rng)
-  for start in with_each_caster(drawn) + [drawn] {
+  var votes = Setup.of(split_votes(size, yes)).votes
+  rng.shuffle(edit votes)
+  drawn = Setup.draw(votes, edit rng, tolerated, crash_count, latest_crash: 1, limit: 16)
+  for setup in drawn.with_each_caster() + [drawn] {
+    start = setup.cluster()
     if not has_enough_to_hold_back(start) { continue }
     [value, :unsure] = possible_proposals(start, 1) else continue
     for _ in 0..6 {
@@ -433,9 +398,10 @@ test "with enough nodes to hold back, an ambush stalls every first coin against 
 // From round 2 on every survivor hears all the others, so the opponent's last choice is who tosses.
 test "the opponents balance a casting vote that crashes are about to leave in every quorum" {
   (size, tolerated) = each((4, 1), (5, 2), (6, 1), (6, 2), (7, 2), (7, 3), (8, 1), (8, 3))
-  intact = cluster_of("Y".repeat(size / 2 + 1).pad_end(size, 'N'), tolerated: tolerated)
-  crashes: Crashes = Map.of_pairs(List.filled_by(tolerated, id => (Size(id), Round(2))))
-  for start in with_each_caster(Cluster.new(intact.membership, intact.votes, 9, crashes)) {
+  crashes = List.filled_by(tolerated, id => (Size(id), Round(2)))
+  letters = split_votes(size, yes: size / 2 + 1)
+  for setup in Setup.of(letters, tolerated, limit: 9, crashes: crashes).with_each_caster() {
+    start = setup.cluster()
     for seed in 0..6 {
       coins = Coins { kind: :shared, seed }
       expected = if coins.toss(1, 0) is :yes { 1 } else { 2 }
