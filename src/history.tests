@@ -1,9 +1,7 @@
 import random
-import ./cluster { Crashes, Delivery }
+import ./cluster { Crashes }
 import ./coins { Kind }
-import ./messages { Vote }
-import ./model { Line, check_moves, draw_script, read_line }
-import ./node { Membership }
+import ./model { Line, check_moves, draw_script, read_line, read_lines }
 import ./opponent { Strategy }
 import ./readback { check_history }
 import ./script { Script }
@@ -13,6 +11,16 @@ fn text_of(run: Run, coins: Coins) -> Text {
   var text = ""
   write(run, coins, piece => text.add(piece))
   text
+}
+
+// Plays a script, and checks its history against the model.
+fn checked_run(setup: Setup, coins: Coins, strategy: Strategy, lines: [Line]) -> Run {
+  var script = Script.new(setup.membership(), setup.crashes)
+  for line in lines { script.add_line(line.text()) }
+
+  run = simulation.run(setup.cluster(), coins, strategy, script.moves, records_moves: true)
+  check_moves(text_of(run, coins), setup, coins, lines)
+  run
 }
 
 test "a printed history follows the rules, and its verdict follows from its rows" (
@@ -27,26 +35,13 @@ test "a printed history follows the rules, and its verdict follows from its rows
   }
 }
 
-// The opponents put off every decision, so this plays round 1 by hand. Only the first node decides
-// in it.
-fn after_an_early_decision(limit: Round, crashes: Crashes = Map()) -> Text {
-  setup = Setup { votes: [:yes, :yes, :no], tolerated: 1, limit, crashes }
-  var cluster = Cluster.new(Membership { size: 3, tolerated: 1 }, setup.votes, limit, crashes)
-  for (receiver, senders) in [
-    (0, [0, 1]),
-    (1, [0, 1]),
-    (2, [1, 2]),
-    (0, [0, 1]),
-    (1, [1, 2]),
-    (2, [1, 2]),
-  ] {
-    step = cluster.nodes[receiver].step
-    for sender in senders { cluster.deliver(Delivery { step, sender, receiver }) }
-    cluster.advance(receiver, :no)
-  }
-
+// Only the first node decides in round 1. That takes a script, since the opponents put off every
+// decision.
+fn after_an_early_decision(limit: Round, crashes: [(NodeId, Round)] = []) -> Text {
+  setup = Setup.of("YYN", limit: limit, crashes: crashes)
   coins = Coins { kind: :private, seed: 1 }
-  text = text_of(simulation.run(cluster, coins), coins)
+  lines = read_lines("1 hears 1 2\n2 hears 1 2\n3 hears 2 3\n1 hears 1 2\n2 hears 2 3\n3 hears 2 3")
+  text = text_of(Run { ..checked_run(setup, coins, :lockstep, lines), moves: [] }, coins)
   check_history(text, setup, coins)
   expect text.contains("    1  YYN      YY?       ...     Y..\n")
   text
@@ -61,18 +56,7 @@ test "a run is undecided if only some nodes have decided at the limit" {
 }
 
 test "a decision still shows after its node has crashed" {
-  expect after_an_early_decision(5, Map.of_pairs([(0, 2)]))
-    .contains("x..     xYY\nDecided yes in round 2.")
-}
-
-// Plays a script, and checks its history against the model.
-fn checked_run(setup: Setup, coins: Coins, strategy: Strategy, lines: [Line]) -> Run {
-  var script = Script.new(setup.membership(), setup.crashes)
-  for line in lines { script.add_line(line.text()) }
-
-  run = simulation.run(setup.cluster(), coins, strategy, script.moves, records_moves: true)
-  check_moves(text_of(run, coins), setup, coins, lines)
-  run
+  expect after_an_early_decision(5, [(0, 2)]).contains("x..     xYY\nDecided yes in round 2.")
 }
 
 // These need no simulated machine, so they can try many more scripts than src/main.tests does.
@@ -126,7 +110,7 @@ test "a crash's round has no commas, like the verdict's" {
   // The ambush brings the nodes to round 1000 with NYY.
   stalled = moves_up_to(checked_run(setup, coins, :ambush, []), 999)
   last_round = "1 hears 1 2\n2 hears 2 3\n3 hears 2 3\n".repeat(2)
-  lines = stalled + last_round.lines().map(line => read_line(line))
+  lines = stalled + read_lines(last_round)
   run = checked_run(Setup { ..setup, crashes: Map.of_pairs([(0, 1001)]) }, coins, :ambush, lines)
   expect text_of(run, coins)
     .contains("\nNode 1 crashed after round 1000, without deciding.\nDecided yes in round 1000.")

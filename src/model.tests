@@ -17,6 +17,8 @@ pub fn read_line(text: Str) -> Line {
   Line { receiver: ids[0], senders: ids[1..] }
 }
 
+pub fn read_lines(text: Str) -> List<Line> { text.lines().map(line => read_line(line)) }
+
 fn round_of(step: Int) -> Round { step / 2 + 1 }
 
 // Draws legal moves, whatever the limit. A few nodes sit out at a time, so that the rest run ahead.
