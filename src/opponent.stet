@@ -2,9 +2,10 @@
 //
 // All that it's given is the cluster, which holds the nodes, their messages and the coins that have
 // been tossed. It never has the seed.
-import ./cluster { Cluster, Delivery, is_down, quorum_has_sent }
+import ./cluster { Cluster, is_down, quorum_has_sent }
+import ./deliveries { can_hear }
 import ./messages {
-  Mailbox, NodeId, Round, Step, Tally, Value, Vote, next_round, opposite, preferences, proposals,
+  NodeId, Round, Step, Tally, Value, Vote, next_round, opposite, preferences, proposals,
 }
 
 // `lockstep` takes all the nodes through each step together. So a round's proposal is fixed before
@@ -19,70 +20,25 @@ pub type Strategy = lockstep | ambush
 // The most of each value that the opponent wants a node to hear, and any sender to keep from it.
 type Wanted { most: Tally, hidden: NodeId? = none }
 
-// A node to give a quorum to.
-type Move { receiver: NodeId, wanted: Wanted }
+// A node to give a quorum to, and what it should find there.
+type Plan { receiver: NodeId, wanted: Wanted }
 
-// Returns the next messages to deliver, which give one running node a quorum.
-pub fn next_deliveries(cluster: Cluster, strategy: Strategy) -> List<Delivery> {
+// The opponent's next move: the receiver is to hear these senders, in the step that it has reached.
+pub data Choice { receiver: NodeId, senders: List<NodeId> }
+
+pub fn choose(cluster: Cluster, strategy: Strategy) -> Choice {
   proved require has_running_node(cluster)
   claim never panics except [next_round]
-  claim result.size > 0 and gives_quorum(result, result[0].receiver, cluster)
 
-  // Nothing is forged.
-  claim every delivery in result { cluster.sent.get(delivery.step, delivery.sender) is not none }
+  // It gives one running node a quorum, and nothing is forged.
+  claim can_hear(cluster, result.receiver, result.senders)
 
-  Move { receiver, wanted } = next_move(cluster, strategy)
-  deliveries_for(cluster, receiver, choose_senders(cluster, cluster.nodes[receiver].step, wanted))
-}
-
-// Returns the deliveries by which a node hears these senders, whoever chose them.
-pub fn deliveries_for(cluster: Cluster, receiver: NodeId, senders: [NodeId]) -> List<Delivery> {
-  proved require receiver < cluster.nodes.size and cluster.is_running(receiver)
-  proved require senders.size == cluster.membership.quorum() and senders.all_distinct(id => id)
-  proved require every sender in senders { cluster.sent.has(cluster.nodes[receiver].step, sender) }
-  claim never panics
-  claim result.size > 0
-    and result[0].receiver == receiver
-    and gives_quorum(result, receiver, cluster)
-
-  // Nothing is forged, and nothing comes early.
-  claim every delivery in result {
-    cluster.sent.get(delivery.step, delivery.sender) is not none
-      and not cluster.nodes[receiver].step.is_before(delivery.step)
-  }
-
-  step = cluster.nodes[receiver].step
-  deliveries = with_repeats(step, senders, receiver)
-  prove deliveries.has(Delivery { step, sender: senders[0], receiver })
-  prove every inbox: Mailbox {
-    if has_heard(inbox, step, deliveries) { inbox.tally(step).total() >= senders.size }
-  } by {
-    messages.counts_at_least(inbox, step, senders)
-  }
-
-  deliveries
+  Plan { receiver, wanted } = next_plan(cluster, strategy)
+  Choice { receiver, senders: choose_senders(cluster, cluster.nodes[receiver].step, wanted) }
 }
 
 pub spec fn has_running_node(cluster: Cluster) -> Bool {
   any id in 0..cluster.nodes.size { cluster.is_running(id) }
-}
-
-// The deliveries all go to one running node, and are enough for it to take its step.
-pub spec fn gives_quorum(deliveries: [Delivery], receiver: NodeId, cluster: Cluster) -> Bool {
-  if receiver >= cluster.nodes.size or not cluster.is_running(receiver) { return false }
-  step = cluster.nodes[receiver].step
-  (every delivery in deliveries { delivery.receiver == receiver }) and every inbox: Mailbox {
-    if has_heard(inbox, step, deliveries) {
-      inbox.tally(step).total() >= cluster.membership.quorum()
-    }
-  }
-}
-
-// The inbox holds each of these deliveries that's for this step.
-pub spec fn has_heard(inbox: Mailbox, step: Step, deliveries: [Delivery]) -> Bool {
-  every delivery in deliveries {
-    delivery.step != step or inbox.get(step, delivery.sender) is not none
-  }
 }
 
 // The node is running, and a quorum has sent what it's waiting for.
@@ -94,7 +50,7 @@ spec fn can_serve(cluster: Cluster, id: NodeId) -> Bool {
 
 // Usually serves the node that's furthest behind, so all of a step's messages are there to choose
 // from.
-fn next_move(cluster: Cluster, strategy: Strategy) -> Move {
+fn next_plan(cluster: Cluster, strategy: Strategy) -> Plan {
   proved require has_running_node(cluster)
   claim can_serve(cluster, result.receiver)
 
@@ -103,14 +59,14 @@ fn next_move(cluster: Cluster, strategy: Strategy) -> Move {
   proof quorum_has_sent(cluster, step)
   round = step.next().round
   played = if has_nodes_for_ambush(cluster, round) { strategy } else { :lockstep }
-  if played is :ambush and draw_out_coin(cluster, round) is some(move) { return move }
+  if played is :ambush and draw_out_coin(cluster, round) is some(plan) { return plan }
   receiver = if played is :ambush { hold_back_caster(cluster, behind) } else { behind }
   wanted = match step.phase {
     :prefer => preferences_to_show(cluster, step.round)
     :propose => Wanted { most: proposals_to_show(cluster, receiver, step.round, played) }
   }
 
-  Move { receiver, wanted }
+  Plan { receiver, wanted }
 }
 
 // Whether the nodes that a quorum leaves over in this round can make a majority of either half of
@@ -140,7 +96,7 @@ fn left_over(cluster: Cluster, round: Round) -> Int {
 }
 
 // As soon as a divided quorum has entered a round, hurries it on to its first toss.
-fn draw_out_coin(cluster: Cluster, round: Round) -> Move? {
+fn draw_out_coin(cluster: Cluster, round: Round) -> Plan? {
   if tossed(cluster, round) is not none { return none }
   if not can_hide_majority(cluster, round) { return none }
   quorum = cluster.membership.quorum()
@@ -151,7 +107,7 @@ fn draw_out_coin(cluster: Cluster, round: Round) -> Move? {
   }
 
   first = try cluster.nodes.find_where(node => node.step == step and cluster.is_running(node.id))
-  Move { receiver: hold_back_caster(cluster, first), wanted }
+  Plan { receiver: hold_back_caster(cluster, first), wanted }
 }
 
 fn can_hide_majority(cluster: Cluster, round: Round) -> Bool {
@@ -323,28 +279,4 @@ fn choose_senders(cluster: Cluster, step: Step, wanted: Wanted) -> List<NodeId> 
   if senders.size < cluster.membership.quorum() { panic("a quorum has sent in this step") }
   senders.truncate(cluster.membership.quorum())
   senders
-}
-
-// Replays each sender's message from the round before, and delivers its current one twice. That
-// would fool a node that counted messages and not senders, or that mixed up its rounds.
-fn with_repeats(step: Step, senders: [NodeId], receiver: NodeId) -> List<Delivery> {
-  claim every sender in senders { result.has(Delivery { step, sender, receiver }) }
-  claim every delivery in result {
-    delivery.receiver == receiver
-      and senders.has(delivery.sender)
-      and not step.is_before(delivery.step)
-  }
-
-  var deliveries = List<Delivery>()
-  for sender in senders {
-    current = Delivery { step, sender, receiver }
-    if step.round > 1 {
-      deliveries.push(Delivery { ..current, step: Step { ..step, round: step.round - 1 } })
-    }
-
-    deliveries.push(current)
-    deliveries.push(current)
-  }
-
-  deliveries
 }

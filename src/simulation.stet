@@ -4,10 +4,11 @@ import ./cluster {
   Cluster, Delivery, nodes_agree, proposals_agree, quorum_survives, unanimity_wins_at_once,
 }
 import ./coins { Coins }
+import ./deliveries { deliveries_for, gives_quorum, has_heard }
 import ./messages { NodeId, Step, Vote, next_round }
 import ./moves { Move, MoveLog, is_record_of }
 import ./node { Decision, Node }
-import ./opponent { Strategy, has_heard }
+import ./opponent { Choice, Strategy }
 import ./safety
 import ./script { ScriptedMove, is_legal, may_follow, moves_made }
 
@@ -64,7 +65,8 @@ pub fn run(
   while not is_over(cluster) {
     decreases cluster.steps_left()
 
-    deliveries = opponent.next_deliveries(cluster, strategy)
+    Choice { receiver, senders } = opponent.choose(cluster, strategy)
+    deliveries = deliveries_for(cluster, receiver, senders)
     serve(edit cluster, deliveries, coins, edit traffic, edit log)
   }
 
@@ -118,7 +120,7 @@ fn play_script(
     prove may_follow(script[..at], move, cluster.membership, cluster.crashes)
     if is_over(cluster) { return }
     if move.step.round > cluster.round_limit { continue }
-    deliveries = opponent.deliveries_for(cluster, move.receiver, move.senders)
+    deliveries = deliveries_for(cluster, move.receiver, move.senders)
     serve(edit cluster, deliveries, coins, edit traffic, edit log)
   }
 }
@@ -131,8 +133,7 @@ fn serve(
   edit traffic: Traffic,
   edit log: MoveLog,
 ) {
-  proved require deliveries.size > 0
-    and opponent.gives_quorum(deliveries, deliveries[0].receiver, cluster)
+  proved require deliveries.size > 0 and gives_quorum(deliveries, deliveries[0].receiver, cluster)
   proved require every delivery in deliveries {
     cluster.sent.get(delivery.step, delivery.sender) is not none
   }
