@@ -1,10 +1,8 @@
 // Plays one run, in which any script and then the opponent deliver the messages, and the coins
 // settle the rest.
-import ./cluster {
-  Cluster, Delivery, nodes_agree, proposals_agree, quorum_survives, unanimity_wins_at_once,
-}
+import ./cluster { Cluster, nodes_agree, proposals_agree, quorum_survives, unanimity_wins_at_once }
 import ./coins { Coins }
-import ./deliveries { deliveries_for, gives_quorum, has_heard }
+import ./deliveries { can_hear, deliveries_for, has_heard }
 import ./messages { NodeId, Step, Vote, next_round }
 import ./moves { Move, MoveLog, is_record_of }
 import ./node { Decision, Node }
@@ -60,16 +58,11 @@ pub fn run(
   claim result.moves.size
     == if records_moves { start.steps_left() - result.cluster.steps_left() } else { 0 }
 
-  var cluster = start, traffic = Traffic {}, log = MoveLog.new(records_moves)
-  play_script(edit cluster, script, coins, edit traffic, edit log)
-  while not is_over(cluster) {
-    decreases cluster.steps_left()
+  var simulation = Simulation { cluster: start, coins, log: MoveLog.new(records_moves) }
+  if not script.is_empty() { simulation.play_script(script) }
+  simulation.play_opponent(strategy)
 
-    Choice { receiver, senders } = opponent.choose(cluster, strategy)
-    deliveries = deliveries_for(cluster, receiver, senders)
-    serve(edit cluster, deliveries, coins, edit traffic, edit log)
-  }
-
+  Simulation { cluster, traffic, log, .. } = take simulation
   outcome = outcome_of(cluster)
   prove every vote: Vote {
     if every each in start.votes { each == vote } {
@@ -82,10 +75,11 @@ pub fn run(
   Run { outcome, cluster, traffic, moves: log.moves }
 }
 
-// Any moves were checked for this cluster, in which nothing has happened yet.
+// A script was checked from the first step on, so it needs a cluster in which nothing has happened
+// yet. With no script, the opponent can take over a cluster at any point.
 pub spec fn can_play(script: [ScriptedMove], cluster: Cluster) -> Bool {
   is_legal(script, cluster.membership, cluster.crashes)
-    and (script.size == 0 or has_played([], cluster))
+    and (script.is_empty() or has_played([], cluster))
 }
 
 // Each node has made its moves, as far as the limit allows, and has heard nothing since.
@@ -96,130 +90,132 @@ pub spec fn has_played(moves: [ScriptedMove], cluster: Cluster) -> Bool {
   }
 }
 
+// A run in progress. The opponent is only ever given its cluster.
+type Simulation { cluster: Cluster, coins: Coins, traffic: Traffic = Traffic {}, log: MoveLog }
+  claim every method { @continues(old self) }
+
+// Nothing has been taken back, each new toss came from the coins, and each new step was logged.
+spec fn Simulation.continues(self, earlier: Simulation) -> Bool {
+  @cluster.continues(earlier.cluster)
+    and @coins == earlier.coins
+    and (if shows_only(earlier.cluster, @coins) { shows_only(@cluster, @coins) })
+    and @log.has_gained(earlier.steps_left() - @steps_left(), earlier.log)
+}
+
+spec fn Simulation.steps_left(self) -> Int { @cluster.steps_left() }
+
 // Skipping a move past the limit holds up no other, since a move only hears its own round.
-fn play_script(
-  edit cluster: Cluster,
-  script: [ScriptedMove],
-  coins: Coins,
-  edit traffic: Traffic,
-  edit log: MoveLog,
-) {
-  proved require can_play(script, cluster)
-  claim never panics except [next_round, Traffic.count]
-  claim cluster.continues(old cluster)
-  claim if shows_only(old cluster, coins) { shows_only(cluster, coins) }
-  claim log.has_gained((old cluster).steps_left() - cluster.steps_left(), old log)
+fn Simulation.play_script(edit self, script: [ScriptedMove]) {
+  proved require is_legal(script, @cluster.membership, @cluster.crashes)
+  proved require has_played([], @cluster)
 
   // It plays the whole script, unless the run ends first.
-  claim script.size == 0 or is_over(cluster) or has_played(script, cluster)
+  claim is_over(@cluster) or has_played(script, @cluster)
 
   for at, move in script {
-    invariant cluster.continues(old cluster)
-    invariant script.size == 0 or has_played(script[..at], cluster)
+    invariant @continues(old self) and has_played(script[..at], @cluster)
 
-    prove may_follow(script[..at], move, cluster.membership, cluster.crashes)
-    if is_over(cluster) { return }
-    if move.step.round > cluster.round_limit { continue }
-    deliveries = deliveries_for(cluster, move.receiver, move.senders)
-    serve(edit cluster, deliveries, coins, edit traffic, edit log)
+    prove may_follow(script[..at], move, @cluster.membership, @cluster.crashes)
+    if is_over(@cluster) { return }
+    if move.step.round > @cluster.round_limit { continue }
+    @play_move(move.receiver, move.senders)
   }
 }
 
-// Makes one move's deliveries, and lets the receiver act as soon as it can.
-fn serve(
-  edit cluster: Cluster,
-  deliveries: [Delivery],
-  coins: Coins,
-  edit traffic: Traffic,
-  edit log: MoveLog,
-) {
-  proved require deliveries.size > 0 and gives_quorum(deliveries, deliveries[0].receiver, cluster)
-  proved require every delivery in deliveries {
-    cluster.sent.get(delivery.step, delivery.sender) is not none
+fn Simulation.play_opponent(edit self, strategy: Strategy) {
+  claim is_over(@cluster)
+
+  while not is_over(@cluster) {
+    invariant @continues(old self)
+    decreases @steps_left()
+
+    Choice { receiver, senders } = opponent.choose(@cluster, strategy)
+    @play_move(receiver, senders)
   }
+}
 
-  claim never panics except [next_round, Traffic.count]
-  claim cluster.continues(old cluster) and cluster.steps_left() < (old cluster).steps_left()
-  claim if shows_only(old cluster, coins) { shows_only(cluster, coins) }
-  claim log.has_gained((old cluster).steps_left() - cluster.steps_left(), old log)
+// Delivers the senders' messages to a node, and lets it act as soon as it can.
+fn Simulation.play_move(edit self, id: NodeId, senders: [NodeId]) {
+  proved require can_hear(@cluster, id, senders)
+  spec before = (old @cluster).nodes[id]
 
-  // The receiver takes just one step, unless it's given messages early.
-  spec id = deliveries[0].receiver
-  spec step = (old cluster).nodes[id].step
-  spec has_nothing_early = (old cluster).nodes[id].inbox.is_empty()
-    and every delivery in deliveries { not step.is_before(delivery.step) }
-  claim cluster.changes_only(id, old cluster)
-  claim if has_nothing_early { has_finished(cluster.nodes[id], step) }
+  // Only that node moves. It takes a step, and just one unless it already held early messages.
+  claim @cluster.changes_only(id, old @cluster) and @steps_left() < (old self).steps_left()
+  claim if has_nothing_early(before) { has_finished(@cluster.nodes[id], before.step) }
 
+  deliveries = deliveries_for(@cluster, id, senders)
   for at, delivery in deliveries {
-    invariant cluster.continues(old cluster) and cluster.steps_left() <= (old cluster).steps_left()
+    invariant @continues(old self) and @steps_left() <= (old self).steps_left()
 
-    // Until the receiver takes its step, it keeps all that it hears, and that's short of a quorum.
-    invariant if cluster.steps_left() == (old cluster).steps_left() {
-      cluster.nodes[id].step == step
-        and has_heard(cluster.nodes[id].inbox, step, deliveries[..at])
-        and (at == 0 or not cluster.nodes[id].has_quorum())
+    // Until the node takes its step, it keeps all that it hears, and that's short of a quorum.
+    invariant if @steps_left() == (old self).steps_left() {
+      @cluster.nodes[id].step == before.step
+        and has_heard(@cluster.nodes[id].inbox, before.step, deliveries[..at])
+        and (at == 0 or not @cluster.nodes[id].has_quorum())
     }
 
-    invariant if has_nothing_early {
-      if cluster.steps_left() == (old cluster).steps_left() {
-        cluster.nodes[id].inbox.holds_only(step)
+    invariant if has_nothing_early(before) {
+      if @steps_left() == (old self).steps_left() {
+        has_nothing_early(@cluster.nodes[id])
       } else {
-        has_finished(cluster.nodes[id], step)
+        has_finished(@cluster.nodes[id], before.step)
       }
     }
 
-    prove delivery.receiver == id and id < cluster.nodes.size
-    traffic.count(cluster.deliver(delivery))
-    proof messages.counts_nobody(cluster.nodes[id].inbox, cluster.nodes[id].step)
-    catch_up(edit cluster, delivery.receiver, coins, edit log)
+    prove delivery.receiver == id and id < @cluster.nodes.size
+    @traffic.count(@cluster.deliver(delivery))
+    proof messages.counts_nobody(@cluster.nodes[id].inbox, @cluster.nodes[id].step)
+    @catch_up(id)
   }
 }
 
 // Lets a node take every step for which it has heard a quorum.
-fn catch_up(edit cluster: Cluster, id: NodeId, coins: Coins, edit log: MoveLog) {
-  proved require id < cluster.nodes.size
+fn Simulation.catch_up(edit self, id: NodeId) {
+  proved require id < @cluster.nodes.size
+  spec before = (old @cluster).nodes[id]
   claim never panics except [next_round]
-  claim cluster.continues(old cluster) and not cluster.can_advance(id)
-  claim identical(cluster, old cluster) or cluster.steps_left() < (old cluster).steps_left()
-  claim if shows_only(old cluster, coins) { shows_only(cluster, coins) }
-  claim log.has_gained((old cluster).steps_left() - cluster.steps_left(), old log)
+  claim @cluster.changes_only(id, old @cluster) and not @cluster.can_advance(id)
 
-  spec step = (old cluster).nodes[id].step
-  spec has_nothing_early = (old cluster).nodes[id].inbox.holds_only(step)
-  claim cluster.changes_only(id, old cluster)
-  claim if not (old cluster).can_advance(id) { identical(cluster, old cluster) }
-  claim if has_nothing_early {
-    identical(cluster, old cluster) or has_finished(cluster.nodes[id], step)
+  // If the node has no quorum, nothing happens. Otherwise it moves as `play_move` says.
+  claim if (old @cluster).can_advance(id) {
+    @steps_left() < (old self).steps_left()
+      and if has_nothing_early(before) { has_finished(@cluster.nodes[id], before.step) }
+  } else {
+    identical(@cluster, old @cluster)
   }
 
-  while cluster.can_advance(id) {
-    invariant if has_nothing_early {
-      identical(cluster, old cluster) or has_finished(cluster.nodes[id], step)
+  while @cluster.can_advance(id) {
+    invariant @continues(old self)
+    invariant if has_nothing_early(before) {
+      identical(@cluster, old @cluster) or has_finished(@cluster.nodes[id], before.step)
     }
 
-    decreases cluster.steps_left()
+    decreases @steps_left()
 
-    take_step(edit cluster, id, coins.toss(cluster.nodes[id].step.round, id), edit log)
-    proof messages.counts_nobody(cluster.nodes[id].inbox, cluster.nodes[id].step)
+    @take_step(id)
+    proof messages.counts_nobody(@cluster.nodes[id].inbox, @cluster.nodes[id].step)
   }
 }
 
-fn take_step(edit cluster: Cluster, id: NodeId, coin: Vote, edit log: MoveLog) {
-  proved require id < cluster.nodes.size and cluster.can_advance(id)
+fn Simulation.take_step(edit self, id: NodeId) {
+  proved require id < @cluster.nodes.size and @cluster.can_advance(id)
 
   // The move that's recorded is the one that the node makes.
-  claim if log.is_wanted {
-    log.moves.last() is some(move)
-      and log.moves == (old log).moves + [move]
-      and is_record_of(move, (old cluster).nodes[id], cluster.nodes[id])
+  claim if @log.is_wanted {
+    @log.moves.last() is some(move)
+      and @log.moves == (old @log).moves + [move]
+      and is_record_of(move, (old @cluster).nodes[id], @cluster.nodes[id])
   }
 
-  proof proposals_agree(cluster)
-  proof safety.never_hears_both(cluster.sent, cluster.votes, cluster.nodes[id])
-  log.record(cluster.nodes[id], coin)
-  cluster.advance(id, coin)
+  proof proposals_agree(@cluster)
+  proof safety.never_hears_both(@cluster.sent, @cluster.votes, @cluster.nodes[id])
+  coin = @coins.toss(@cluster.nodes[id].step.round, id)
+  @log.record(@cluster.nodes[id], coin)
+  @cluster.advance(id, coin)
 }
+
+// The node holds no message for a step that it hasn't reached.
+spec fn has_nothing_early(node: Node) -> Bool { node.inbox.holds_only(node.step) }
 
 // The node is in the step after this one, and has yet to hear anything there.
 spec fn has_finished(node: Node, step: Step) -> Bool {
