@@ -12,7 +12,7 @@ import ./history
 import ./messages { NodeId, Round }
 import ./node { Membership }
 import ./opponent { Strategy }
-import ./script { Problem, Script, ScriptedMove }
+import ./script { BadLine, Script, ScriptedMove }
 import ./simulation
 
 type SeedList = List<Seeds> where it.size > 0
@@ -90,24 +90,14 @@ fn caster_of(options: Options) -> NodeId? {
 
 fn invalid(message: LogLine) -> cli.Error { cli.invalid("coin-toss", message) }
 
-type BadLine { number: Int, problem: Problem }
-
-fn read_script(file: cli.File?, start: Cluster) -> Script {
+// With no file, the script has no moves.
+fn script_for(file: cli.File?, start: Cluster) -> Script {
   claim if succeeds {
     result.membership == start.membership and identical(result.crashes, start.crashes)
   }
 
-  var script = Script.new(start.membership, start.crashes), number = 0
-  if file is some(named) {
-    io.reader(named.path()).each_line(lines => {
-      // The reader has split at LF and CRLF, so any CR that's left is bare, and ends a line too.
-      for line in lines.split('\r') {
-        number += 1
-        script.add_line(line) catch problem { fail BadLine { number, problem } }
-      }
-    })
-  }
-
+  var script = Script.new(start.membership, start.crashes)
+  if file is some(named) { script.add_file(named.path()) }
   script
 }
 
@@ -149,7 +139,7 @@ fn play(options: Options, start: Cluster, script: [ScriptedMove], print: fn([u8]
 fn main() -> u8 {
   options = cli.read<Options>("coin-toss") catch e { return cli.report(e) }
   start = starting_cluster(options) catch e { return cli.report(e) }
-  script = read_script(options.script, start) catch e {
+  script = script_for(options.script, start) catch e {
     return io.report(2, match e {
       BadLine(bad) => "coin-toss: script line {bad.number}: {system.unquoted_line("{bad.problem}")}"
       io.Error(reason) => "coin-toss: the script can't be read: {reason}"

@@ -476,6 +476,13 @@ test "a bare CR ends a line, and any comment on it" with scenarios {
   })
 }
 
+test "a bare CR in the middle of a move cuts it short" with scenarios {
+  with_tool(() => {
+    expect run_script("YYN 1", "1 hears 1\r2")
+      == bad_line("line 1: a move needs exactly 2 senders, but this has 1")
+  })
+}
+
 test "a refusal counts lines that end in LF, CRLF and a bare CR alike" with scenarios {
   with_tool(() => {
     expect run_script("YYN 1", "# demo\r1 hears 1 2\r\n\r2 hears 1 2\n# next\r3 hears 3 3\r\n")

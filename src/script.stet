@@ -2,6 +2,7 @@
 //
 // A node's step depends only on how many moves it has made. So a script is checked just once, and
 // without the votes, the coins or the round limit.
+import io
 import ./cluster { Crashes, is_down }
 import ./messages { NodeId, Step, preferences }
 import ./node { Membership }
@@ -36,6 +37,9 @@ pub Problem is Shown {
     }
   }
 }
+
+// Lines are counted from 1.
+pub data BadLine { number: Int, problem: Problem }
 
 pub type Script {
   pub readonly membership: Membership,
@@ -77,6 +81,20 @@ pub spec fn may_follow(
 
 pub fn Script.new(membership: Membership, crashes: Crashes) -> Script {
   Script { membership, crashes, reached: List.filled(membership.size, preferences(1)) }
+}
+
+// Reads a file up to its first bad line. LF, CRLF and a bare CR each end one line.
+pub fn Script.add_file(edit self, path: Path) {
+  var number = 0
+
+  // The reader drops a byte-order mark at the start of the file, and splits at LF and CRLF. So any
+  // CR that's left in a piece is bare.
+  io.reader(path).each_line(piece => {
+    for line in piece.split('\r') {
+      number += 1
+      @add_line(line) catch problem { fail BadLine { number, problem } }
+    }
+  })
 }
 
 const blanks = ascii_set(" \t")

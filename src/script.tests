@@ -44,7 +44,6 @@ test "a line in any other form is refused" {
     "1 hears 1 2 hears",
     "+1 hears 1 2",
     "1 hears -1 2",
-    "1 hears 1\r2",
     "1 # hears 1 2",
   )
   expect refusal_of([line]) == "a move must be NODE hears SENDER..., as in 2 hears 1 3"
