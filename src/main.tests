@@ -1,7 +1,9 @@
 // These tests run the real main on a simulated machine.
 import random
 import server/scenarios { CommandResult, run_command, write_file }
+import ./messages { Round }
 import ./model { check_moves, draw_script }
+import ./opponent { Strategy }
 import ./readback { check_figures, check_history, check_traffic }
 import ./setup { Setup, StartingVotes }
 
