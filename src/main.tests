@@ -1,4 +1,4 @@
-// These tests run the real main on a simulated machine.
+// These tests run the real main on a simulated machine. Other files share the helpers at the top.
 import random
 import server/scenarios { CommandResult, run_command, write_file }
 import ./messages { Round }
@@ -7,16 +7,53 @@ import ./opponent { Strategy }
 import ./readback { check_figures, check_history, check_traffic }
 import ./setup { Setup, StartingVotes }
 
-fn with_tool(scene: fn()) { scenarios.run(main, autostart: false, scene) }
+pub fn with_tool(scene: fn()) { scenarios.run(main, autostart: false, scene) }
 
-fn output_of(command: Str) -> Text {
+pub fn output_of(command: Str) -> Text {
   finished = run_command(command)
   expect finished.exit_code == 0 and finished.stderr == ""
   finished.stdout
 }
 
-fn refusal(message: Str) -> CommandResult {
+pub fn run_script(command: Str, script: [u8]) -> CommandResult {
+  write_file("script.txt", script)
+  run_command("--script script.txt {command}")
+}
+
+pub fn refusal(message: Str) -> CommandResult {
   CommandResult { exit_code: 2, stderr: "coin-toss: {message} (see --help)\n" }
+}
+
+pub fn bad_line(message: Str) -> CommandResult {
+  CommandResult { exit_code: 2, stderr: "coin-toss: script {message}\n" }
+}
+
+// The result of playing seed 1 with the default tolerance, if it decides yes with no toss.
+pub fn untossed_result(
+  history: Str,
+  rounds: Round,
+  size: Size = 3,
+  casting_vote: Int? = none,
+) -> CommandResult {
+  tolerated = (size - 1) / 2
+  casting = if casting_vote is some(node) { "Node {node} has the casting vote.\n" } else { "" }
+  stdout = """
+    {size} nodes, of which {tolerated} may crash. Each waits to hear from {size - tolerated}.
+    {casting}Each letter is one node: Y yes, N no, ? saw no majority, . nothing, x crashed.
+
+    Seed 1, private coins
+    {history}
+
+    Seed 1, shared coin
+    {history}
+
+    How the runs ended, and how many rounds they took
+                   runs  yes  no  undecided  fewest  mean  most
+    private coins     1    1   0          0       {rounds}   {rounds}.0     {rounds}
+    shared coin       1    1   0          0       {rounds}   {rounds}.0     {rounds}
+
+    """
+  CommandResult { exit_code: 0, stdout }
 }
 
 test "prints each coin's history, and how long it took" with scenarios {
@@ -245,262 +282,6 @@ test "--summary leaves out the moves too" with scenarios {
   })
 }
 
-fn run_script(command: Str, script: [u8]) -> CommandResult {
-  write_file("script.txt", script)
-  run_command("--script script.txt {command}")
-}
-
-// The result of playing seed 1 on an odd number of nodes, if it decides yes with no toss.
-fn untossed_result(history: Str, rounds: Round, size: Size = 3) -> CommandResult {
-  stdout = """
-    {size} nodes, of which {size / 2} may crash. Each waits to hear from {size / 2 + 1}.
-    Each letter is one node: Y yes, N no, ? saw no majority, . nothing, x crashed.
-
-    Seed 1, private coins
-    {history}
-
-    Seed 1, shared coin
-    {history}
-
-    How the runs ended, and how many rounds they took
-                   runs  yes  no  undecided  fewest  mean  most
-    private coins     1    1   0          0       {rounds}   {rounds}.0     {rounds}
-    shared coin       1    1   0          0       {rounds}   {rounds}.0     {rounds}
-
-    """
-  CommandResult { exit_code: 0, stdout }
-}
-
-test "a script can have one node decide early and then crash" with scenarios {
-  script = """
-    # Node 1 decides alone, and then crashes.
-    1 hears 1 2
-    2 hears 2 1
-    3 hears 3 1
-
-    1 hears 1 2  # two proposals
-    2 hears 2 3
-    3 hears 2 3
-
-    """
-  history = """
-    round  prefers  proposes  tosses  decides
-        1  YYN      YY?       ...     Y..
-        2  xYY      xYY       x..     xYY
-    1 hears 1 2  # round 1 preferences YY. -> proposes Y
-    2 hears 1 2  # round 1 preferences YY. -> proposes Y
-    3 hears 1 3  # round 1 preferences Y.N -> proposes ?
-    1 hears 1 2  # round 1 proposals YY. -> decides Y
-    2 hears 2 3  # round 1 proposals .Y? -> adopts Y
-    3 hears 2 3  # round 1 proposals .Y? -> adopts Y
-    2 hears 2 3  # round 2 preferences .YY -> proposes Y
-    3 hears 2 3  # round 2 preferences .YY -> proposes Y
-    2 hears 2 3  # round 2 proposals .YY -> decides Y
-    3 hears 2 3  # round 2 proposals .YY -> decides Y
-    Decided yes in round 2. Messages: 48 delivered, 28 of them repeated or late.
-    """
-  with_tool(() => {
-    expect run_script("YYN 1 -c 1@2 -m", script) == untossed_result(history, 2)
-  })
-}
-
-test "the table follows nodes that run ahead, and the verdict stops at the last decision"
-    with scenarios {
-  script = "1 hears 1 2\n2 hears 1 2\n".repeat(5)
-  history = """
-    round  prefers  proposes  tosses  decides
-        1  YYN      YY?       ...     YY.
-        2  YYY      YYY       ...     ..Y
-        3  YYY      YY.       ...     ...
-    1 hears 1 2  # round 1 preferences YY. -> proposes Y
-    2 hears 1 2  # round 1 preferences YY. -> proposes Y
-    1 hears 1 2  # round 1 proposals YY. -> decides Y
-    2 hears 1 2  # round 1 proposals YY. -> decides Y
-    1 hears 1 2  # round 2 preferences YY. -> proposes Y
-    2 hears 1 2  # round 2 preferences YY. -> proposes Y
-    1 hears 1 2  # round 2 proposals YY. -> keeps Y
-    2 hears 1 2  # round 2 proposals YY. -> keeps Y
-    1 hears 1 2  # round 3 preferences YY. -> proposes Y
-    2 hears 1 2  # round 3 preferences YY. -> proposes Y
-    3 hears 1 3  # round 1 preferences Y.N -> proposes ?
-    3 hears 1 3  # round 1 proposals Y.? -> adopts Y
-    3 hears 1 2  # round 2 preferences YY. -> proposes Y
-    3 hears 1 2  # round 2 proposals YY. -> decides Y
-    Decided yes in round 2. Messages: 72 delivered, 44 of them repeated or late.
-    """
-  with_tool(() => {
-    expect run_script("YYN 1 -m", script) == untossed_result(history, 2)
-  })
-}
-
-test "a move past the limit is skipped, and a crash just after the limit counts" with scenarios {
-  script = "1 hears 1 2\r\n2\thears 1 2\r\n1 hears 1 2\r\n2 hears 1 2\r\n1 hears 1 2 # round 2, past the limit\r\n3 hears 2 3\r\n3 hears 3 2"
-  history = """
-    round  prefers  proposes  tosses  decides
-        1  YYN      YY?       ...     YY.
-    1 hears 1 2  # round 1 preferences YY. -> proposes Y
-    2 hears 1 2  # round 1 preferences YY. -> proposes Y
-    1 hears 1 2  # round 1 proposals YY. -> decides Y
-    2 hears 1 2  # round 1 proposals YY. -> decides Y
-    3 hears 2 3  # round 1 preferences .YN -> proposes ?
-    3 hears 2 3  # round 1 proposals .Y? -> adopts Y
-    Node 3 crashed after round 1, without deciding.
-    Decided yes in round 1. Messages: 24 delivered, 12 of them repeated or late.
-    """
-  with_tool(() => {
-    expect run_script("YYN 1 -r 1 -c 3@2 -m", script) == untossed_result(history, 1)
-  })
-}
-
-// Only node 3 ends the round without deciding, if the nodes began it with YYN.
-const round_that_leaves_node_3 = "1 hears 1 2\n2 hears 1 2\n3 hears 2 3\n".repeat(2)
-
-test "a decided history tells of an undecided node whose crash is past the table" with scenarios {
-  history = """
-    round  prefers  proposes  tosses  decides
-        1  YYN      YY?       ...     YY.
-    Node 3 crashed after round 1, without deciding.
-    Decided yes in round 1. Messages: 24 delivered, 12 of them repeated or late.
-    """
-  with_tool(() => {
-    expect run_script("YYN 1 -c 3@2", round_that_leaves_node_3) == untossed_result(history, 1)
-  })
-}
-
-test "--summary and an undecided history leave out a crash past the table" with scenarios {
-  with_tool(() => {
-    summary = run_script("YYN 1 -c 3@2 -s", round_that_leaves_node_3)
-    expect summary.stdout == output_of("YYY 1 -s")
-    expect output_of("YYN 1 -c 3@2 -r 1").count("...\nUndecided at the limit of 1 round.") == 2
-  })
-}
-
-test "crashes past the table go in rising order, between the moves and the verdict" with scenarios {
-  script = "1 hears 1 2 3\n2 hears 1 2 3\n3 hears 1 2 3\n4 hears 3 4 5\n5 hears 3 4 5\n".repeat(2)
-  history = """
-    round  prefers  proposes  tosses  decides
-        1  YYYNN    YYY??     .....   YYY..
-    1 hears 1 2 3  # round 1 preferences YYY.. -> proposes Y
-    2 hears 1 2 3  # round 1 preferences YYY.. -> proposes Y
-    3 hears 1 2 3  # round 1 preferences YYY.. -> proposes Y
-    4 hears 3 4 5  # round 1 preferences ..YNN -> proposes ?
-    5 hears 3 4 5  # round 1 preferences ..YNN -> proposes ?
-    1 hears 1 2 3  # round 1 proposals YYY.. -> decides Y
-    2 hears 1 2 3  # round 1 proposals YYY.. -> decides Y
-    3 hears 1 2 3  # round 1 proposals YYY.. -> decides Y
-    4 hears 3 4 5  # round 1 proposals ..Y?? -> adopts Y
-    5 hears 3 4 5  # round 1 proposals ..Y?? -> adopts Y
-    Node 4 crashed after round 1, without deciding.
-    Node 5 crashed after round 1, without deciding.
-    Decided yes in round 1. Messages: 60 delivered, 30 of them repeated or late.
-    """
-  with_tool(() => {
-    expect run_script("YYYNN 1 -c 5@2 -c 4@2 -m", script) == untossed_result(history, 1, size: 5)
-  })
-}
-
-test "no line tells of a crash if the table has that node's x or its decision" with scenarios {
-  script = "1 hears 1 2 3\n2 hears 1 2 3\n3 hears 1 2 3\n4 hears 1 2 3\n"
-  history = """
-    round  prefers  proposes  tosses  decides
-        1  YYYNx    YYYYx     ....x   YYYYx
-    Decided yes in round 1. Messages: 48 delivered, 24 of them repeated or late.
-    """
-  with_tool(() => {
-    expect run_script("YYYNN 1 -c 5 -c 4@2", script) == untossed_result(history, 1, size: 5)
-  })
-}
-
-test "every seed plays the script, and tosses its own coins" with scenarios {
-  stdout = """
-    3 nodes, of which 1 may crash. Each waits to hear from 2.
-
-    How the runs ended, and how many rounds they took
-                   runs  yes  no  undecided  fewest  mean  most
-    private coins     6    3   3          0       2  11.7    36
-    shared coin       6    3   3          0       2   2.0     2
-
-    """
-  with_tool(() => {
-    expect run_script("YYN 1..6 -s -m", "1 hears 1 3\n2 hears 2 3\n3 hears 1 3\n")
-      == CommandResult { exit_code: 0, stdout }
-  })
-}
-
-test "moves that are left over are skipped, and a script with none changes nothing" with scenarios {
-  script =
-    each("", "\n# \n", "\u{feff}1 hears 1 2\n", "1 hears 1 2\n2 hears 1 2\n3 hears 1 2\n".repeat(6))
-  with_tool(() => {
-    expect run_script("YYY 1 -m", script).stdout == output_of("YYY 1 -m")
-  })
-}
-
-test "a comment needn't be UTF-8" with scenarios {
-  with_tool(() => {
-    expect run_script("YYY 1", concat(["1 hears 1 2 # caf", [0xe9]])).stdout == output_of("YYY 1")
-  })
-}
-
-fn bad_line(message: Str) -> CommandResult {
-  CommandResult { exit_code: 2, stderr: "coin-toss: script {message}\n" }
-}
-
-test "a script's first bad line is reported, even if its move would be skipped" with scenarios {
-  with_tool(() => {
-    expect run_script(
-      "YYN 1",
-      "# Node 2 hasn't proposed yet.\n1 hears 1 2\n\n1 hears 1 2\n9 hears 1 2\n",
-    )
-      == bad_line(
-        "line 4: node 2 is behind, and hasn't yet sent its message for the round 1 proposals"
-      )
-    expect run_script(
-      "YYY 1 -r 1 -c 3@2",
-      "1 hears 1 2\n2 hears 1 2\n3 hears 1 2\n".repeat(2) + "1 hears 1 3\n",
-    )
-      == bad_line(
-        "line 7: node 3 sends nothing for the round 2 preferences, since it crashes first"
-      )
-    expect run_script("YYN 1", "1 hears 1 2\n2 hears 2 2\n")
-      == bad_line("line 2: node 2 is named twice as a sender")
-  })
-}
-
-test "a bare CR ends a line, and any comment on it" with scenarios {
-  history = """
-    round  prefers  proposes  tosses  decides
-        1  YYN      YYY       ...     YYY
-    Decided yes in round 1. Messages: 24 delivered, 12 of them repeated or late.
-    """
-  with_tool(() => {
-    expect run_script("YYN 1", "# demo\r1 hears 1 2\r2 hears 1 2\r3 hears 1 2\r")
-      == untossed_result(history, 1)
-  })
-}
-
-test "a bare CR in the middle of a move cuts it short" with scenarios {
-  with_tool(() => {
-    expect run_script("YYN 1", "1 hears 1\r2")
-      == bad_line("line 1: a move needs exactly 2 senders, but this has 1")
-  })
-}
-
-test "a refusal counts lines that end in LF, CRLF and a bare CR alike" with scenarios {
-  with_tool(() => {
-    expect run_script("YYN 1", "# demo\r1 hears 1 2\r\n\r2 hears 1 2\n# next\r3 hears 3 3\r\n")
-      == bad_line("line 6: node 3 is named twice as a sender")
-  })
-}
-
-test "a script that can't be read is refused" with scenarios {
-  with_tool(() => {
-    expect run_command("YYN 1 --script missing.txt") == CommandResult {
-      exit_code: 2,
-      stderr: "coin-toss: the script can't be read: \"missing.txt\": no such file or folder\n",
-    }
-  })
-}
-
 fn without_moves(output: Str) -> Text {
   output.split('\n').filter(line => not line.contains(" hears ")).join("\n")
 }
@@ -540,60 +321,6 @@ fn check_replay(setup: Setup, strategy: Strategy, seed: Int, script_seed: Int) {
           expect replayed.stdout.split_text("\n\n").get(1 + row) == history
         }
       }
-    }
-  })
-}
-
-const line_endings: List<Str> = ["\n", "\r\n", "\r"]
-
-fn with_mixed_endings(lines: [Text], edit rng: random.Rng) -> Text {
-  var text = ""
-  for line in lines {
-    text.add(line)
-
-    // An LF just after a bare CR would make one CRLF, and not end another line.
-    choices = if text.ends_with("\r") { line_endings[1..] } else { line_endings[..] }
-    text.add(choices[rng.below(choices.size)])
-  }
-
-  text
-}
-
-test "any script plays the same moves, or is refused at the same line, however its lines end" (
-  votes: StartingVotes,
-  has_bad_line: Bool,
-  seed: Int,
-) with scenarios {
-  var rng = random.new(seed), lines = List<Text>()
-  setup = Setup.draw(votes, edit rng)
-  script = draw_script(setup, seed)
-  for move in script {
-    while rng.chance(0.3) {
-      lines.push(if rng.chance(0.5) { "" } else { "# a comment" })
-    }
-
-    lines.push(move.text() + if rng.chance(0.3) { " # why" } else { "" })
-  }
-
-  bad_at = rng.between(0, lines.size)
-  if has_bad_line { lines.insert(bad_at, "0 hears 1") }
-
-  command = "-m {setup.arguments()} 1"
-  mixed = with_mixed_endings(lines, edit rng)
-  with_tool(() => {
-    finished = run_script(command, mixed)
-    if has_bad_line {
-      expect finished
-        == bad_line("line {bad_at + 1}: there's no node 0 in a cluster of {votes.size}")
-    } else {
-      expect finished.exit_code == 0
-      history = finished.stdout.split_text("\n\n").list()[1]
-      check_moves(history, setup, Coins { kind: :private, seed: 1 }, script)
-    }
-
-    for ending in line_endings {
-      expect run_script(command, lines.join(ending)) == finished
-      expect run_script(command, "\u{feff}{lines.join(ending)}{ending}") == finished
     }
   })
 }
@@ -708,62 +435,6 @@ test "nobody inherits a crashed node's casting vote" with scenarios {
     """
   with_tool(() => {
     expect output_of("YNNY 1 -c 1 -r 2 --casting-vote 1") == expected
-  })
-}
-
-test "a scripted move counts the casting vote only if it hears it" with scenarios {
-  script = "1 hears 1 2 3\n2 hears 2 3 4\n3 hears 1 3 4\n4 hears 2 3 4\n"
-    + "1 hears 1 2 3\n2 hears 1 2 3\n3 hears 1 2 3\n4 hears 1 2 3\n"
-    + "1 hears 2 3 4\n2 hears 2 3 4\n3 hears 2 3 4\n4 hears 2 3 4\n".repeat(2)
-  history = """
-    round  prefers  proposes  tosses  decides
-        1  YYNN     Y???      ....    ....
-        2  YYYY     YYYY      ....    YYYY
-    1 hears 1 2 3  # round 1 preferences YYN. -> proposes Y
-    2 hears 2 3 4  # round 1 preferences .YNN -> proposes ?
-    3 hears 1 3 4  # round 1 preferences Y.NN -> proposes ?
-    4 hears 2 3 4  # round 1 preferences .YNN -> proposes ?
-    1 hears 1 2 3  # round 1 proposals Y??. -> adopts Y
-    2 hears 1 2 3  # round 1 proposals Y??. -> adopts Y
-    3 hears 1 2 3  # round 1 proposals Y??. -> adopts Y
-    4 hears 1 2 3  # round 1 proposals Y??. -> adopts Y
-    1 hears 2 3 4  # round 2 preferences .YYY -> proposes Y
-    2 hears 2 3 4  # round 2 preferences .YYY -> proposes Y
-    3 hears 2 3 4  # round 2 preferences .YYY -> proposes Y
-    4 hears 2 3 4  # round 2 preferences .YYY -> proposes Y
-    1 hears 2 3 4  # round 2 proposals .YYY -> decides Y
-    2 hears 2 3 4  # round 2 proposals .YYY -> decides Y
-    3 hears 2 3 4  # round 2 proposals .YYY -> decides Y
-    4 hears 2 3 4  # round 2 proposals .YYY -> decides Y
-    Decided yes in round 2. Messages: 120 delivered, 72 of them repeated or late.
-    """
-  stdout = """
-    4 nodes, of which 1 may crash. Each waits to hear from 3.
-    Node 1 has the casting vote.
-    Each letter is one node: Y yes, N no, ? saw no majority, . nothing, x crashed.
-
-    Seed 1, private coins
-    {history}
-
-    Seed 1, shared coin
-    {history}
-
-    How the runs ended, and how many rounds they took
-                   runs  yes  no  undecided  fewest  mean  most
-    private coins     1    1   0          0       2   2.0     2
-    shared coin       1    1   0          0       2   2.0     2
-
-    """
-  with_tool(() => {
-    expect run_script("YYNN 1 --casting-vote 1 --moves", script)
-      == CommandResult { exit_code: 0, stdout }
-  })
-}
-
-test "the caster is one sender in a scripted quorum" with scenarios {
-  with_tool(() => {
-    expect run_script("YYNN 1 --casting-vote 1", "1 hears 1 2 3\n2 hears 1 2\n")
-      == bad_line("line 2: a move needs exactly 3 senders, but this has 2")
   })
 }
 
