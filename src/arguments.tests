@@ -8,6 +8,19 @@ test "the same votes and seeds give the same output, however they're written" wi
   })
 }
 
+test "votes may mix cases, and seeds may be negative or overlap" with scenarios {
+  expected = """
+    3 nodes, of which 1 may crash. Each waits to hear from 2.
+
+    How the runs ended, and how many rounds they took
+                   runs  yes  no  undecided  fewest  mean  most
+    private coins     5    2   0          3       2  >3.2    >4
+    shared coin       5    5   0          0       2   2.6     3
+
+    """
+  with_tool(() => { expect output_of("yYn -r 4 -s -- -2..1 1") == expected })
+}
+
 test "the largest seeds and limit work, and a seed that's given twice is played twice"
     with scenarios {
   with_tool(() => {
@@ -16,6 +29,19 @@ test "the largest seeds and limit work, and a seed that's given twice is played 
     expect output.count("Seed {least},") == 2 and output.count("Seed {most},") == 4
     expect output.count("\nDecided yes") == 8
   })
+}
+
+test "a second number after --crash is a seed" with scenarios {
+  expected = """
+    5 nodes, of which 2 may crash. Each waits to hear from 3.
+
+    How the runs ended, and how many rounds they took
+                   runs  yes  no  undecided  fewest  mean  most
+    private coins     2    1   1          0       5   7.5    10
+    shared coin       2    0   2          0       2   2.0     2
+
+    """
+  with_tool(() => { expect output_of("YYNNY 1 -s -c 1 2") == expected })
 }
 
 test "a wrong command line is refused" with scenarios {

@@ -241,6 +241,38 @@ test "the others decide without a node that has crashed" with scenarios {
   })
 }
 
+test "the survivors carry on through crashes in different rounds" with scenarios {
+  expected = """
+    5 nodes, of which 2 may crash. Each waits to hear from 3.
+    Each letter is one node: Y yes, N no, ? saw no majority, . nothing, x crashed.
+
+    Seed 2, private coins
+    round  prefers  proposes  tosses  decides
+        1  YYNNY    Y????     YN...   .....
+        2  xNYYY    xY???     xN...   x....
+        3  xNYYx    x???x     xNNYx   x...x
+        4  xNNYx    x???x     xNNNx   x...x
+        5  xNNNx    xNNNx     x...x   xNNNx
+    Decided no in round 5. Messages: 294 delivered, 186 of them repeated or late.
+
+    Seed 2, shared coin
+    round  prefers  proposes  tosses  decides
+        1  YYNNY    Y????     NN...   .....
+        2  xNYYY    xY???     xYYYY   x....
+        3  xYYYx    xYYYx     x...x   xYYYx
+    Decided yes in round 3. Messages: 186 delivered, 114 of them repeated or late.
+
+    How the runs ended, and how many rounds they took
+                   runs  yes  no  undecided  fewest  mean  most
+    private coins     1    0   1          0       5   5.0     5
+    shared coin       1    1   0          0       3   3.0     3
+
+    """
+  with_tool(() => {
+    expect output_of("YYNNY 2 --crash 1@2 --crash 5@3") == expected
+  })
+}
+
 test "--opponent ambush turns the tables on the shared coin" with scenarios {
   with_tool(() => {
     output = output_of("YYN 1 --opponent ambush -r 50")

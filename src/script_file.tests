@@ -21,6 +21,33 @@ fn with_mixed_endings(lines: [Text], edit rng: random.Rng) -> Text {
   text
 }
 
+test "a byte-order mark doesn't hide the first move" with scenarios {
+  script = "\u{feff}1 hears 1 2\n2 hears 1 2\n3 hears 1 3\n1 hears 1 2\n2 hears 2 3\n3 hears 2 3\n"
+  expected = """
+    3 nodes, of which 1 may crash. Each waits to hear from 2.
+    Each letter is one node: Y yes, N no, ? saw no majority, . nothing, x crashed.
+
+    Seed 1, private coins
+    round  prefers  proposes  tosses  decides
+        1  YYN      YY?       ...     Y..
+    Undecided at the limit of 1 round. Messages: 24 delivered, 12 of them repeated or late.
+
+    Seed 1, shared coin
+    round  prefers  proposes  tosses  decides
+        1  YYN      YY?       ...     Y..
+    Undecided at the limit of 1 round. Messages: 24 delivered, 12 of them repeated or late.
+
+    How the runs ended, and how many rounds they took
+                   runs  yes  no  undecided  fewest  mean  most
+    private coins     1    0   0          1      >1  >1.0    >1
+    shared coin       1    0   0          1      >1  >1.0    >1
+
+    """
+  with_tool(() => {
+    expect run_script("YYN 1 -r 1", script) == CommandResult { exit_code: 0, stdout: expected }
+  })
+}
+
 test "a comment needn't be UTF-8" with scenarios {
   with_tool(() => {
     expect run_script("YYY 1", concat(["1 hears 1 2 # caf", [0xe9]])).stdout == output_of("YYY 1")
